@@ -15,14 +15,14 @@ pub data Scenario { storm: Storm, fleet_size: FleetSize, day: Int }
 pub data Request { at: Int, origin: Corner, destination: Corner, match_by: Int, pickup_by: Int }
   where at < match_by <= at + longest_wait_for_match and match_by < pickup_by
 
-pub const shortest_wait_for_match = 45
-pub const longest_wait_for_match = 120
-pub const shortest_wait_for_pickup = 240
-pub const longest_wait_for_pickup = 600
+pub const shortest_wait_for_match = 30
+pub const longest_wait_for_match = 75
+pub const shortest_wait_for_pickup = 360
+pub const longest_wait_for_pickup = 780
 
-const dry_requests_a_minute = 17.0
-const shortest_trip = 900
-const longest_trip = 3200
+const dry_requests_a_minute = 18.0
+const shortest_trip = 700
+const longest_trip = 2400
 
 // People gather round these places, each of which is at a column and a row.
 pub table Hub | label: Str        | column: Int | row: Int {

@@ -30,6 +30,6 @@ test "every request is within the hour, and for a trip of a usual length" {
   city = City()
   for request in Evening(city, usual).requests {
     expect 0 <= request.at < 3600
-    expect 900 <= city.meters(request.origin, request.destination) <= 3200
+    expect 700 <= city.meters(request.origin, request.destination) <= 2400
   }
 }

@@ -15,8 +15,8 @@ pub table Storm | label: Str | extra_demand_percent: Int | slowdown_percent: Int
 // The rain builds between the first two of these times, and eases between the last two.
 pub const rain_starts = 600
 const rain_peaks = 780
-const rain_eases = 2400
-pub const rain_ends = 2700
+const rain_eases = 2700
+pub const rain_ends = 3000
 
 const dry_meters_a_minute = 480
 
@@ -43,6 +43,6 @@ pub fn Storm.demand(self, at: Int) -> F64 {
 }
 
 expect Storm.downpour.speed(600) == 480 and Storm.downpour.speed(1800) == 360
-expect Storm.downpour.strength(690) == 50 and Storm.downpour.strength(2550) == 50
-expect Storm.monsoon.strength(2700) == 0 and Storm.dry.strength(1800) == 0
+expect Storm.downpour.strength(690) == 50 and Storm.downpour.strength(2850) == 50
+expect Storm.monsoon.strength(3000) == 0 and Storm.dry.strength(1800) == 0
 expect Storm.monsoon.demand(1800) == 1.9

@@ -1,0 +1,38 @@
+// The two ways of dispatching that the console compares.
+import ../matching/nearest
+import ../matching/optimal
+import ../matching/pool { Plan, Pool, is_allowed, is_best }
+import ../world/city { Meters, farthest }
+
+pub type Window = Int where 1 <= it <= 600
+
+// Requests are pooled for `window` seconds, and no rider is sent more than `radius` by street.
+pub data Settings { radius: Meters, window: Window }
+
+pub const no_limit = farthest
+
+pub type Policy = nearest_rider | pooled(Settings)
+
+// The clock ticks in seconds, so matching every second is matching at once.
+pub fn Policy.settings(self) -> Settings {
+  match self {
+    :nearest_rider => Settings { radius: no_limit, window: 1 }
+    :pooled(settings) => settings
+  }
+}
+
+pub spec fn Policy.is_followed(self, pool: Pool, plan: [Size?]) -> Bool {
+  is_allowed(pool, plan) and match self {
+    :nearest_rider => nearest.is_nearest_first(pool, plan)
+    :pooled(_) => is_best(pool, plan)
+  }
+}
+
+pub fn Policy.plan(self, pool: Pool) -> Plan {
+  claim @is_followed(pool, result)
+
+  match self {
+    :nearest_rider => nearest.plan(pool)
+    :pooled(_) => optimal.plan(pool)
+  }
+}
