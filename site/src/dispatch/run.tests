@@ -1,7 +1,6 @@
 import ../world/evening { Request, Scenario }
 import ../world/streets { Corner, corner_at }
 import ../world/weather { Storm }
-import ./ledger { Match }
 import ./policy { Settings, no_limit }
 
 // These are all on one avenue, where a block is about 200 meters.
