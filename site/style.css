@@ -4,6 +4,8 @@
 
 :root {
   --font-size: 14.5px;
+  --background: #080d15;
+  --muted-foreground: #9dabbe;
   --panel: #131c29;
   --line: #ffffff17;
 
@@ -21,4 +23,20 @@
 .console > header h1 { margin: 0; font-size: 1.4rem; }
 .console > header p { margin: 0; color: var(--muted-foreground); }
 
-.policies { display: grid; grid-template-columns: 1fr 1fr; gap: 1rem; }
+.desk { display: grid; grid-template-columns: 17.5rem minmax(0, 1fr); align-items: start; gap: 1rem; }
+.screens { display: grid; grid-template-columns: minmax(0, 1fr); gap: 0.75rem; }
+.policies { display: grid; grid-template-columns: repeat(2, minmax(0, 1fr)); gap: 1rem; }
+
+:where(.panel) { padding: 0.75rem 0.9rem 0.9rem; border-radius: 8px; background: var(--panel); }
+.panel h2 { margin: 0; font-size: 1.05rem; white-space: nowrap; }
+.nearest { --policy: #d5dbe5; }
+.pooled { --policy: #b39dff; }
+
+@media (max-width: 1100px) {
+  .desk { grid-template-columns: minmax(0, 1fr); }
+}
+
+@media (max-width: 700px) {
+  .console { padding-inline: 0.75rem; }
+  .policies { grid-template-columns: minmax(0, 1fr); }
+}

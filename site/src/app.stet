@@ -1,6 +1,8 @@
 // A dispatch console that runs one rainy hour under two policies, side by side.
 import ./state/experiment
-import ./views/live_map { LiveMap }
+import ./views/controls { Controls }
+import ./views/live_map { Legend }
+import ./views/policy_panel { PolicyPanel }
 import ./views/timeline { Timeline }
 
 view Page() {
@@ -10,9 +12,15 @@ view Page() {
       <p>"One city, one fleet, the same requests. Two ways to decide who picks up whom."</p>
     </header>
     <Timeline/>
-    <div class="policies">
-      <LiveMap run={experiment.comparison.nearest} title="Nearest rider"/>
-      <LiveMap run={experiment.comparison.pooled} title="Pooled"/>
+    <div class="desk">
+      <Controls/>
+      <div class="screens">
+        <div class="policies">
+          <PolicyPanel run={experiment.comparison.nearest} tally={experiment.nearest_now}/>
+          <PolicyPanel run={experiment.comparison.pooled} tally={experiment.pooled_now}/>
+        </div>
+        <Legend/>
+      </div>
     </div>
   </main>
 }

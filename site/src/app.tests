@@ -11,7 +11,7 @@ test "the page opens playing, shortly before the rain, and can be paused" {
   wait(5s)
   tab.click("Pause")
   stopped_at = clock(tab)
-  expect "17:10:20" < stopped_at <= "17:10:30" and tab.texts(css(".clock small")) == ["Downpour"]
+  expect "17:12:40" < stopped_at <= "17:13:00" and tab.texts(css(".clock small")) == ["Downpour"]
   wait(3s)
   expect clock(tab) == stopped_at
 }
@@ -19,7 +19,7 @@ test "the page opens playing, shortly before the rain, and can be paused" {
 test "the hour stops at its end, and Replay starts it over" {
   tab = open_tab("/")
   tab.type("Time", "3500")
-  tab.click("120×")
+  tab.click("180×")
   wait(1s)
   expect clock(tab) == "18:00:00" and tab.is_visible("Rain has passed")
   tab.click("Replay")

@@ -36,3 +36,7 @@ pub fn Policy.plan(self, pool: Pool) -> Plan {
     :pooled(_) => optimal.plan(pool)
   }
 }
+
+// The settings that the console offers.
+pub const radii: List<Meters> = [400, 700, 1000, 1500, 2000, 3000, no_limit]
+pub const windows: List<Window> = [1, 5, 10, 20, 30, 45, 60]

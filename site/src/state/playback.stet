@@ -3,9 +3,9 @@ import ../report/scene { whole_second }
 import ../world/weather { Second, hour }
 
 pub table Pace | times: Int {
-  slow         | 5
-  usual        | 30
-  fast         | 120
+  slow         | 10
+  usual        | 60
+  fast         | 180
 }
 
 // The page opens shortly before the rain, when the fleet has settled into its work.

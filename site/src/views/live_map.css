@@ -24,3 +24,16 @@ path { fill: none; stroke-linecap: round; stroke-linejoin: round; }
 .rain.still { animation-play-state: paused; }
 @keyframes fall { to { transform: skewX(-9deg) translateY(180px); } }
 @media (prefers-reduced-motion: reduce) { .rain { animation: none; } }
+
+.legend {
+  display: flex;
+  flex-wrap: wrap;
+  justify-content: center;
+  gap: 0.2rem 1.25rem;
+  margin: 0;
+  padding: 0;
+  color: var(--muted-foreground);
+  font-size: 0.85rem;
+}
+.legend li { display: flex; align-items: center; gap: 0.25rem; margin: 0; }
+.legend svg { width: 1.3rem; }

@@ -44,3 +44,22 @@ pub view LiveMap(run: Frozen<Run>, title: Str) {
     }
   </div>
 }
+
+pub view Legend() {
+  <ul class="legend" aria-label="Key to the maps">
+    <li>
+      <Key><path class="carrying" d="M62 0L-43 36L-18 0L-43-36z"/></Key>"Carrying a passenger"
+    </li>
+    <li><Key><path class="driving-empty" d="M62 0L-43 36L-18 0L-43-36z"/></Key>"Driving empty"</li>
+    <li>
+      <Key><path class="fetched" d="M40 0h0"/><path class="tethers" d="M-70 0H40"/></Key>"Pickup"
+    </li>
+    <li><Key><path class="free" d="M0 0h0"/></Key>"Free rider"</li>
+    <li><Key><path class="waiting" d="M0 0h0"/></Key>"Waiting for a match"</li>
+    <li><Key><path class="canceled" d="M-34-34l68 68m0-68l-68 68"/></Key>"Canceled"</li>
+  </ul>
+}
+
+view Key(children: view()) {
+  <svg viewBox="-70 -70 140 140" aria-hidden="true">children()</svg>
+}

@@ -1,8 +1,57 @@
-// How times and distances are written.
+// How times, distances and outcomes are written.
+import ../dispatch/policy { Policy, no_limit }
+import ../report/tally { Fleet }
 
 // The time of day, for a second of the simulated hour.
 pub fn clock(second: Int) -> Text { "{short_clock(second)}:{(second % 60).zero_pad(2)}" }
 
 pub fn short_clock(second: Int) -> Text { "{17 + second / 3600}:{(second / 60 % 60).zero_pad(2)}" }
 
+pub fn minutes(seconds: Int) -> Text { "{seconds / 60}:{(seconds % 60).zero_pad(2)}" }
+
+pub fn distance(meters: Int) -> Text {
+  if meters < 1000 { "{meters} m" } else { "{(F64(meters) / 1000.0).to_fixed(1)} km" }
+}
+
+pub fn radius(meters: Int) -> Text {
+  if meters == no_limit { "No limit" } else { distance(meters) }
+}
+
+pub fn window(seconds: Int) -> Text {
+  if seconds == 1 { "No wait" } else { "{seconds} s" }
+}
+
+pub fn policy(policy: Policy) -> Text {
+  if policy is :nearest_rider { "Nearest rider" } else { "Pooled" }
+}
+
+pub fn signed(number: Int) -> Text {
+  if number == 0 { return "0" }
+  "{if number > 0 { "+" } else { "−" }}{number.abs().with_commas()}"
+}
+
+// Says how one number of trips compares with another, as in "3 more trips than".
+pub fn trips_against(trips: Int, other: Int) -> Text {
+  if trips == other { return "as many trips as" }
+  word = if trips > other { "more" } else { "fewer" }
+  "{(trips - other).abs().with_noun("{word} trip", "{word} trips")} than"
+}
+
+pub fn fleet_summary(fleet: Fleet) -> Text {
+  busy = fleet.size - fleet.free()
+  who = if fleet.free() == 0 { "All {busy} riders" } else { "{busy} of {fleet.size} riders" }
+  link = if fleet.driving_empty > fleet.carrying { "but only" } else { "and" }
+  "{who} busy, {link} {fleet.carrying} with a passenger"
+}
+
 expect clock(0) == "17:00:00" and clock(754) == "17:12:34" and clock(3600) == "18:00:00"
+expect distance(999) == "999 m" and distance(1460) == "1.5 km" and minutes(65) == "1:05"
+expect signed(1200) == "+1,200" and signed(-3) == "−3" and signed(0) == "0"
+expect trips_against(5, 4) == "1 more trip than" and trips_against(2, 4) == "2 fewer trips than"
+expect trips_against(4, 4) == "as many trips as"
+
+expect fleet_summary(Fleet { size: 9, carrying: 2, driving_empty: 7 })
+  == "All 9 riders busy, but only 2 with a passenger"
+
+expect fleet_summary(Fleet { size: 9, carrying: 4, driving_empty: 1 })
+  == "5 of 9 riders busy, and 4 with a passenger"

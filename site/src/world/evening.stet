@@ -7,8 +7,14 @@ import ./weather { Storm, hour }
 
 pub type FleetSize = Int where 1 <= it <= 300
 
+pub const fleet_sizes: List<FleetSize> = [80, 100, 120, 140, 160, 180, 200, 220, 240]
+
+pub type Day = Int where 1 <= it <= 365
+
 // `day` seeds the random numbers, so one scenario always gives the same evening.
-pub data Scenario { storm: Storm, fleet_size: FleetSize, day: Int }
+pub data Scenario { storm: Storm, fleet_size: FleetSize, day: Day }
+
+pub fn Scenario.next_day(self) -> Scenario { Scenario { ..self, day: Day.of(@day + 1) else 1 } }
 
 // A passenger cancels at `match_by` if they have no rider, and at `pickup_by` if theirs hasn't
 // come.

@@ -1,0 +1,58 @@
+import test_tabs { BrowserTab, css }
+import ../dispatch/ledger { Leg }
+import ../page {
+  canceled_by, completed_by, gave_up_by, is_carrying, is_driving_empty, open_at, pooled, run_of,
+  text_of, usual,
+}
+
+with test_tabs
+
+fn ridden(leg: Leg, now: Int) -> F64 {
+  if leg.meters == 0 { return 0.0 }
+  F64(leg.meters) * (F64(now - leg.departs) / F64(leg.arrives - leg.departs)).clamp(0.0, 1.0)
+}
+
+fn marks(tab: BrowserTab, selector: Str) -> Int {
+  (tab.attribute(css(selector), "d") else "").bytes.count(byte => byte == 'M')
+}
+
+test "each side's figures, map and bar are those of its own policy" {
+  (side, policy) = each((".nearest", Policy.nearest_rider), (".pooled", pooled(2000, 10)))
+  (run, now) = (run_of(usual, policy), 2400)
+  tab = open_at(now)
+  made = run.ledger.matches.filter(sent => sent.approach.departs <= now)
+
+  requested = run.evening.requests.count(request => request.at <= now)
+  expect text_of(tab, "{side} .completed dd") == "{completed_by(run, now)}|of {requested} requests"
+  canceled = canceled_by(run, now)
+  expect text_of(tab, "{side} .cancellations dd")
+    == "{canceled + gave_up_by(run, now)}|{canceled} during pickup"
+
+  var empty = 0.0, loaded = 0.0
+  for sent in made {
+    empty += ridden(sent.approach, now)
+    if sent.trip is some(trip) { loaded += ridden(trip, now) }
+  }
+
+  expect text_of(tab, "{side} .empty-driving dd")
+    == "{(empty / 1000.0).to_fixed(0)} km|{(100.0 * empty / (empty + loaded)).to_fixed(0)}% of distance"
+  average = (2 * made.sum(sent => sent.pickup_seconds) / made.size + 1) / 2
+  expect text_of(tab, "{side} .pickup dd") == "{average / 60}:{(average % 60).zero_pad(2)}|minutes"
+
+  carrying = made.count(sent => is_carrying(sent, now))
+  driving_empty = made.count(sent => is_driving_empty(sent, now))
+  expect marks(tab, "{side} .traffic .carrying") == carrying
+  expect marks(tab, "{side} .traffic .driving-empty") == driving_empty
+  expect marks(tab, "{side} .traffic .free") == 160 - carrying - driving_empty
+  expect marks(tab, "{side} .traffic .waiting") == requested - made.size - gave_up_by(run, now)
+  expect text_of(tab, "{side} .fleet p").ends_with(" {carrying} with a passenger")
+  expect (tab.attribute(css("{side} .bar .driving-empty"), "style") else "").contains(
+    " {F64(driving_empty) / 1.6}%"
+  )
+}
+
+test "at 17:00 there's nothing to count yet" {
+  tab = open_at(0)
+  expect text_of(tab, ".pooled .figures dt + dd") == "0|0|0 km|–"
+  expect tab.is_visible("0 of 160 riders busy, and 0 with a passenger")
+}
