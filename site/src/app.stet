@@ -1,5 +1,6 @@
 // A dispatch console that runs one rainy hour under two policies, side by side.
 import ./state/experiment
+import ./views/charts { Trends }
 import ./views/controls { Controls }
 import ./views/live_map { Legend }
 import ./views/policy_panel { PolicyPanel }
@@ -16,10 +17,19 @@ view Page() {
       <Controls/>
       <div class="screens">
         <div class="policies">
-          <PolicyPanel run={experiment.comparison.nearest} tally={experiment.nearest_now}/>
-          <PolicyPanel run={experiment.comparison.pooled} tally={experiment.pooled_now}/>
+          <PolicyPanel
+            run={experiment.comparison.nearest}
+            tally={experiment.nearest_now}
+            history={experiment.nearest_history}
+          />
+          <PolicyPanel
+            run={experiment.comparison.pooled}
+            tally={experiment.pooled_now}
+            history={experiment.pooled_history}
+          />
         </div>
         <Legend/>
+        <Trends/>
       </div>
     </div>
   </main>

@@ -18,6 +18,8 @@ pub live settings = @comparison.pooled.policy.settings()
 
 pub live nearest_now = Tally.at(@comparison.nearest, playback.now)
 pub live pooled_now = Tally.at(@comparison.pooled, playback.now)
+pub live nearest_history = tally.history(@comparison.nearest)
+pub live pooled_history = tally.history(@comparison.pooled)
 pub live nearest_at_end = Tally.at(@comparison.nearest, hour)
 pub live pooled_at_end = Tally.at(@comparison.pooled, hour)
 

@@ -2,6 +2,7 @@
 import ../dispatch/policy { Policy, no_limit }
 import ../dispatch/run { Run }
 import ../report/tally { Fleet, Tally }
+import ./charts { FleetChart }
 import ./live_map { LiveMap }
 import ./words
 
@@ -17,7 +18,7 @@ fn describe(policy: Policy) -> Text {
   "Solved {timing}, {reach}"
 }
 
-pub view PolicyPanel(run: Frozen<Run>, tally: Tally) {
+pub view PolicyPanel(run: Frozen<Run>, tally: Tally, history: List<Tally>) {
   live is_nearest = run.policy is :nearest_rider
   live title = words.policy(run.policy)
 
@@ -30,7 +31,10 @@ pub view PolicyPanel(run: Frozen<Run>, tally: Tally) {
     <header><h2>{@title}</h2><p class="rule">{describe(run.policy)}</p></header>
     <Figures tally={tally}/>
     <LiveMap run={run} title={@title}/>
-    <FleetBar fleet={tally.fleet}/>
+    <footer class="fleet">
+      <FleetBar fleet={tally.fleet}/>
+      <FleetChart history={history}/>
+    </footer>
   </section>
 }
 
@@ -66,14 +70,11 @@ view Figures(tally: Tally) {
 }
 
 view FleetBar(fleet: Fleet) {
-  <footer class="fleet">
-    <p>{words.fleet_summary(fleet)}</p>
-    <div class="bar" aria-hidden="true">
-      <span class="carrying" style.width="{100.0 * F64(fleet.carrying) / F64(fleet.size)}%"></span>
-      <span
-        class="driving-empty"
-        style.width="{100.0 * F64(fleet.driving_empty) / F64(fleet.size)}%"
-      ></span>
-    </div>
-  </footer>
+  live percent_each = 100.0 / F64(fleet.size)
+
+  <p>{words.fleet_summary(fleet)}</p>
+  <div class="bar" aria-hidden="true">
+    <span class="carrying" style.width="{F64(fleet.carrying) * @percent_each}%"></span>
+    <span class="driving-empty" style.width="{F64(fleet.driving_empty) * @percent_each}%"></span>
+  </div>
 }

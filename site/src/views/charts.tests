@@ -1,0 +1,37 @@
+import test_tabs { BrowserTab, css }
+import ../dispatch/policy { Policy }
+import ../page {
+  canceled_by, completed_by, gave_up_by, is_carrying, is_driving_empty, open_at, pooled, run_of,
+  text_of, usual,
+}
+
+with test_tabs
+
+fn has_point(tab: BrowserTab, selector: Str, second: Int, value: Int) -> Bool {
+  " {tab.attribute(css(selector), "points") else ""} ".contains(" {second},{-value} ")
+}
+
+test "each line and band is drawn from its own policy and measure" {
+  (side, policy) = each(("nearest", Policy.nearest_rider), ("pooled", pooled(700, 10)))
+  run = run_of(usual, policy)
+  tab = open_at(900)
+  tab.type("Pickup radius", "1")
+  for second in [600, 2100, 3600] {
+    lost = canceled_by(run, second) + gave_up_by(run, second)
+    carrying = run.ledger.matches.count(made => is_carrying(made, second))
+    empty = run.ledger.matches.count(made => is_driving_empty(made, second))
+    expect has_point(tab, ".trend-completed polyline.{side}", second, completed_by(run, second))
+    expect has_point(tab, ".trend-cancellations polyline.{side}", second, lost)
+    expect has_point(tab, ".{side} .fleet-chart .loaded", second, carrying)
+    expect has_point(tab, ".{side} .fleet-chart .busy", second, carrying + empty)
+  }
+
+  expect text_of(tab, ".trend-completed span.{side}")
+    == "{side} {completed_by(run, 3600).with_commas()}"
+  expect tab.attribute(css(".trend-completed .future"), "x") == "900"
+
+  // The panel's own tests check this figure.
+  tab.type("Time", "3600")
+  expect "{text_of(tab, ".trend-empty_driving span.{side}")} km"
+    == "{side} {text_of(tab, ".{side} .empty-driving dt + dd")}"
+}
