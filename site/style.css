@@ -4,8 +4,8 @@
 
 :root {
   --font-size: 14.5px;
-  --background: #080d15;
-  --muted-foreground: #9dabbe;
+  --background: light-dark(white, #080d15);
+  --muted-foreground: light-dark(#4a5668, #9dabbe);
   --panel: #131c29;
   --line: #ffffff17;
 
@@ -16,6 +16,7 @@
   --waiting: #f4f7fb;
   --lost: #ff5d7a;
   --rain: #6db6ff;
+  --pooled: #b39dff;
 }
 
 .console { max-width: 1720px; margin: 0 auto; padding: 1rem 1.25rem 3rem; }
@@ -30,7 +31,7 @@
 :where(.panel) { padding: 0.75rem 0.9rem 0.9rem; border-radius: 8px; background: var(--panel); }
 .panel h2 { margin: 0; font-size: 1.05rem; white-space: nowrap; }
 .nearest { --policy: #d5dbe5; }
-.pooled { --policy: #b39dff; }
+.pooled { --policy: var(--pooled); }
 
 @media (max-width: 1100px) {
   .desk { grid-template-columns: minmax(0, 1fr); }

@@ -4,6 +4,7 @@ import ./views/charts { Trends }
 import ./views/controls { Controls }
 import ./views/live_map { Legend }
 import ./views/policy_panel { PolicyPanel }
+import ./views/settings_map { SettingsMap }
 import ./views/timeline { Timeline }
 
 view Page() {
@@ -30,6 +31,7 @@ view Page() {
         </div>
         <Legend/>
         <Trends/>
+        <section class="panel study"><h2>"When does waiting help?"</h2><SettingsMap/></section>
       </div>
     </div>
   </main>

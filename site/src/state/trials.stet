@@ -1,0 +1,25 @@
+// The present evening under every setting, worked out in the background a radius at a time.
+import worker
+import ../dispatch/policy { radii, windows }
+import ../report/sweep { Trial }
+import ./experiment
+
+pub var done: List<Trial> = []
+pub const total = radii.size * windows.size
+pub live is_complete = @done.size == total
+
+task try_everything {
+  restart on experiment.scenario
+
+  @done = []
+
+  // Someone who's dragging the fleet's slider will soon want another evening.
+  await sleep(400ms)
+  scenario = experiment.scenario
+  for radius in radii {
+    // If no worker can be started, the page does the work itself.
+    row = (await worker.run(() => sweep.try_radius(scenario, radius)))
+      else sweep.try_radius(scenario, radius)
+    @done.append(row)
+  }
+}

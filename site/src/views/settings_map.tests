@@ -1,0 +1,57 @@
+import test_tabs { css, wait }
+import ../page { completed_by, open_at, pooled, run_of, text_of, usual }
+
+with test_tabs
+
+fn trips(radius: Int, window: Int) -> Int {
+  completed_by(run_of(usual, pooled(radius, window)), 3600)
+}
+
+test "a cell has its setting's trips against either baseline, and picking it applies it" {
+  set_time_limit(120s)
+  tab = open_at(3600)
+  expect tab.is_visible("Running the evening again…")
+  wait(1s)
+  expect tab.count(css(".cell")) == 49 and not tab.is_visible("Running the evening again…")
+
+  count = trips(700, 45)
+  tab.click("700 m, 45 s: {count} trips")
+  expect text_of(tab, ".dispatch .slider b") == "700 m|45 s"
+  expect text_of(tab, ".pooled .completed dt + dd") == count.with_commas()
+  expect text_of(tab, ".cell[aria-pressed=true] b") == count.with_commas()
+  expect text_of(tab, ".cell[aria-pressed=true] small") == "−{trips(700, 1) - count}"
+  expect tab.count(css(".cell[aria-pressed=true] .worse")) == 1
+
+  tab.click(css(".baseline button", text: "Nearest rider"))
+  nearest = completed_by(run_of(usual, :nearest_rider), 3600)
+  expect text_of(tab, ".cell[aria-pressed=true] small") == "+{count - nearest}"
+  expect tab.count(css(".cell[aria-pressed=true] .worse")) == 0
+}
+
+test "the findings name the cells that stand out" {
+  set_time_limit(120s)
+  tab = open_at(3600)
+  wait(1s)
+  counts = tab.texts(css(".cell b")).filter_map(text => text.replace(",", "").to_int())
+  gains = List.filled_by(49, cell => counts[cell] - counts[cell - cell % 7])
+
+  tab.click(css(".helps button"))
+  expect text_of(tab, ".cell[aria-pressed=true] small") == "+{gains.max() else 0}"
+  expect text_of(tab, ".helps p").starts_with("That completes {gains.max() else 0} more trips than")
+  tab.click(css(".hurts button"))
+  expect text_of(tab, ".cell[aria-pressed=true] small") == "−{-(gains.min() else 0)}"
+  tab.click(css(".best button"))
+  expect text_of(tab, ".cell[aria-pressed=true] b") == (counts.max() else 0).with_commas()
+}
+
+test "another evening clears the old cells at once, and a dry one gains nothing by waiting" {
+  set_time_limit(120s)
+  tab = open_at(0)
+  wait(1s)
+  tab.click("Monsoon")
+  expect tab.count(css(".cell")) == 0
+  wait(200ms)
+  tab.click("Dry")
+  wait(1s)
+  expect tab.count(css(".cell")) == 49 and tab.is_visible("Waiting doesn't help this evening")
+}
