@@ -4,7 +4,7 @@ import ./views/charts { Trends }
 import ./views/controls { Controls }
 import ./views/live_map { Legend }
 import ./views/policy_panel { PolicyPanel }
-import ./views/settings_map { SettingsMap }
+import ./views/studies { Studies }
 import ./views/timeline { Timeline }
 
 view Page() {
@@ -31,7 +31,7 @@ view Page() {
         </div>
         <Legend/>
         <Trends/>
-        <section class="panel study"><h2>"When does waiting help?"</h2><SettingsMap/></section>
+        <Studies/>
       </div>
     </div>
   </main>

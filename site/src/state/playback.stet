@@ -27,6 +27,11 @@ pub fn set_pace(chosen: Pace) { @pace = chosen }
 
 pub fn go_to(second: Int) { @clock = F64(second.clamp(0, hour)) }
 
+pub fn stop_at(second: Int) {
+  pause()
+  go_to(second)
+}
+
 task play {
   run while @is_playing
 

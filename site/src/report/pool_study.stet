@@ -1,0 +1,73 @@
+// One pool laid open, beside what taking its requests in order would have done with it.
+import ../dispatch/roll_call { RollCall }
+import ../dispatch/run { Run }
+import ../matching/nearest
+import ../matching/pool { Plan, Pool, match_count }
+import ../world/city { City }
+
+pub data Outcome { plan: Plan, matches: Int, seconds: Int }
+
+fn Outcome.new(pool: Pool, plan: Plan) -> Outcome {
+  var seconds = 0
+  for passenger, choice in plan {
+    rider = choice else continue
+    seconds += pool.pickups[passenger][rider] else panic("a match is out of reach")
+  }
+
+  Outcome { plan, matches: match_count(plan), seconds }
+}
+
+pub data PoolStudy { roll: RollCall, pool: Pool, solved: Outcome, in_order: Outcome }
+
+// The number of the latest pool to have closed.
+pub fn number_at(run: Run, now: Int) -> Int { now / run.policy.settings().window }
+
+pub fn PoolStudy.new(city: City, run: Run, number: Int) -> PoolStudy {
+  round = run.rounds[number]
+  pool = round.roll.pool(city, run.evening, run.policy.settings().radius)
+  PoolStudy {
+    roll: round.roll,
+    solved: Outcome(pool, round.plan),
+    in_order: Outcome(pool, nearest.plan(pool)),
+    pool,
+  }
+}
+
+pub fn PoolStudy.extra_matches(self) -> Int { @solved.matches - @in_order.matches }
+
+pub fn PoolStudy.seconds_saved(self) -> Int { @in_order.seconds - @solved.seconds }
+
+// The positions of the passengers who have a rider in reach.
+pub fn PoolStudy.reachable_passengers(self) -> List<Size> {
+  var found = List<Size>()
+  for passenger, row in @pool.pickups {
+    if row.any(pickup => pickup is not none) { found.push(passenger) }
+  }
+
+  found
+}
+
+// On a quiet evening there are far too many free riders to list. These are the positions of those
+// that either plan uses, and of each passenger's three nearest.
+pub fn PoolStudy.notable_riders(self) -> List<Size> {
+  var found = Set.of((@solved.plan + @in_order.plan).filter_map(choice => choice))
+  for row in @pool.pickups {
+    var in_reach = List<(Int, Size)>()
+    for rider, pickup in row { in_reach.push((pickup else continue, rider)) }
+    in_reach.sort()
+    for (_, rider) in in_reach[..min(3, in_reach.size)] { found.add(rider) }
+  }
+
+  found.keys().sorted()
+}
+
+// The times of the pools in which solving makes an extra match, or saves a minute or more.
+pub fn wins(city: City, run: Run) -> List<Int> {
+  var times = List<Int>()
+  for number in 0..run.rounds.size {
+    study = PoolStudy(city, run, number)
+    if study.extra_matches() > 0 or study.seconds_saved() >= 60 { times.push(study.roll.at) }
+  }
+
+  times
+}

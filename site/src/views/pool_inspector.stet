@@ -1,0 +1,129 @@
+// The latest pool, as a map and as the table of pickup times that was solved.
+import icons { Icon }
+import ../matching/pool { Plan }
+import ../report/pool_study { Outcome, PoolStudy }
+import ../state/experiment
+import ../state/playback
+import ../world/streets { Point, height, width }
+import ./shapes
+import ./street_map { StreetMap }
+import ./words
+
+pub view PoolInspector() {
+  live run = experiment.comparison.pooled
+  live number = pool_study.number_at(@run, playback.now)
+  live study = PoolStudy(experiment.city, @run, @number)
+  live wins = pool_study.wins(experiment.city, @run)
+  live next_win = @wins.first_where(at => at > playback.now) else @wins.first()
+
+  <div class="inspector">
+    <div class="steps">
+      <button disabled={@number == 0} on.click={playback.stop_at(@run.rounds[@number - 1].roll.at)}>
+        <Icon name={icons.chevron_left}/>"Previous pool"
+      </button>
+      <button
+        disabled={@number == @run.rounds.size - 1}
+        on.click={playback.stop_at(@run.rounds[@number + 1].roll.at)}
+      >
+        "Next pool"<Icon name={icons.chevron_right}/>
+      </button>
+      <button disabled={@next_win is none} on.click={playback.stop_at(@next_win else return)}>
+        <Icon name={icons.sparkles}/>"Find one where solving wins"
+      </button>
+    </div>
+    <PoolMap study={@study}/>
+    <div class="working">
+      <h3>
+        "{words.clock(@study.roll.at)}: {@study.roll.passengers.size.with_noun("passenger", "passengers")}"
+        " waiting, {@study.roll.riders.size.with_noun("rider", "riders")} free"
+      </h3>
+      if @study.solved.matches == 0 {
+        <p class="nothing">
+          "No match can be made in this pool. Anyone who's waiting stays for the next."
+        </p>
+      } else {
+        <ul class="plans">
+          <li class="solved"><b>"Solved as one problem: "</b>{describe(@study.solved)}</li>
+          <li class="in-order"><b>"Nearest rider, in order: "</b>{describe(@study.in_order)}</li>
+        </ul>
+        <Matrix study={@study}/>
+      }
+    </div>
+  </div>
+}
+
+fn describe(outcome: Outcome) -> Text {
+  "{outcome.matches.with_noun("match", "matches")}, {words.minutes(outcome.seconds)} of pickups"
+}
+
+fn place(corner: Int) -> Point { experiment.city.position(corner) }
+
+fn links(study: PoolStudy, plan: Plan) -> Text {
+  var path = ""
+  for passenger, choice in plan {
+    rider = study.roll.riders[choice else continue]
+    path.add(shapes.line([place(rider.corner), place(study.roll.passengers[passenger].corner)]))
+  }
+
+  path
+}
+
+view PoolMap(study: PoolStudy) {
+  <div class="pool-map" role="img" aria-label="The pool's riders and passengers, and both plans">
+    <StreetMap/>
+    <svg viewBox="0 0 {width} {height}">
+      <path class="solved" d={links(study, study.solved.plan)}/>
+      <path class="in-order" d={links(study, study.in_order.plan)}/>
+      <path class="riders" d={shapes.dots(study.roll.riders.map(rider => place(rider.corner)))}/>
+      <path
+        class="passengers"
+        d={shapes.dots(study.roll.passengers.map(waiting => place(waiting.corner)))}
+      />
+    </svg>
+  </div>
+}
+
+view Matrix(study: PoolStudy) {
+  live passengers = study.reachable_passengers()
+  live riders = study.notable_riders()
+
+  <div class="matrix" tabindex="0" role="region" aria-label="Pickup times">
+    <table>
+      <thead>
+        <tr>
+          <th scope="row">"Passenger"</th>
+          for passenger in @passengers {
+            <th scope="col">"#{study.roll.passengers[passenger].id + 1}"</th>
+          }
+        </tr>
+      </thead>
+      <tbody>
+        for rider in @riders {
+          <tr>
+            <th scope="row">"Rider {study.roll.riders[rider].id + 1}"</th>
+            for passenger in @passengers {
+              <Pickup study={study} passenger={passenger} rider={rider}/>
+            }
+          </tr>
+        }
+      </tbody>
+    </table>
+  </div>
+  <small>
+    "Pickup times in minutes, with a dot for a rider who's outside the radius. The table leaves out"
+    " passengers with nobody in reach, and unused riders who aren't among anyone's three nearest."
+  </small>
+}
+
+view Pickup(study: PoolStudy, passenger: Size, rider: Size) {
+  is_solved = study.solved.plan[passenger] == some(rider)
+
+  <td class.solved={is_solved} class.in-order={study.in_order.plan[passenger] == some(rider)}>
+    if study.pool.pickups[passenger][rider] is some(seconds) {
+      {words.minutes(seconds)}
+    } else {
+      "·"
+    }
+    if is_solved { <span class="sr-only">" matched"</span> }
+  </td>
+}

@@ -1,0 +1,68 @@
+import test_tabs { css, open_tab }
+import ../page { open_at, pooled, run_of, text_of, usual }
+
+with test_tabs
+
+fn seconds_in(text: Str) -> Int {
+  (minutes, seconds) = text.replace(" matched", "").cut(':')
+  (minutes.to_int() else panic("no minutes")) * 60
+    + ((seconds else "").to_int() else panic("no seconds"))
+}
+
+test "the pool that's shown has the matches that were really made" {
+  tab = open_at(2107)
+  tab.click("Inside a pool")
+  run = run_of(usual, pooled(2000, 10))
+  made = run.ledger.matches.filter(sent => sent.made_at() == 2100)
+  busy = run.ledger.matches.count(sent => sent.made_at() < 2100 < sent.ends_at())
+  total = made.sum(sent => sent.pickup_seconds)
+  expect made.size > 1
+  expect text_of(tab, ".working h3").starts_with("17:35:00: ")
+  expect text_of(tab, ".working h3").ends_with(", {160 - busy} riders free")
+  expect text_of(tab, "li.solved")
+    == "Solved as one problem: {made.size} matches, {total / 60}:{(total % 60).zero_pad(2)} of pickups"
+  expect tab.texts(css("td.solved")).map(seconds_in)
+    == made.sorted_by(sent => sent.rider).map(sent => sent.pickup_seconds)
+
+  for sent in made {
+    expect tab.texts(css(".matrix th")).has("Rider {sent.rider + 1}")
+    expect tab.texts(css(".matrix th")).has("#{sent.request + 1}")
+    from = streets.position(sent.approach.from)
+    expect (tab.attribute(css("path.solved"), "d") else "").contains(shapes.line([from]) + "L")
+  }
+}
+
+test "stepping through pools pauses the clock, and stops at each end of the hour" {
+  tab = open_tab("/")
+  tab.click("Inside a pool")
+  expect tab.is_visible("Play")
+  tab.click("Play")
+  tab.click("Next pool")
+  expect text_of(tab, ".clock b") == "17:08:10" and tab.is_visible("Play")
+  tab.click("Previous pool")
+  expect text_of(tab, ".clock b") == "17:08:00"
+
+  tab.type("Time", "0")
+  expect tab.is_disabled("Previous pool") and tab.count(css(".nothing")) == 1
+  tab.type("Time", "3600")
+  expect tab.is_disabled("Next pool")
+}
+
+test "a longer window leaves fewer pools, and the inspector moves to one of them" {
+  tab = open_at(3599)
+  tab.click("Inside a pool")
+  tab.type("Pool requests for", "5")
+  expect text_of(tab, ".working h3").starts_with("17:59:15: ")
+}
+
+test "a pool where solving wins has more matches, or a minute less of pickups" {
+  tab = open_at(3600)
+  tab.click("Inside a pool")
+  for _ in 0..5 {
+    tab.click("Find one where solving wins")
+    solved = tab.texts(css("td.solved")).map(seconds_in)
+    in_order = tab.texts(css("td.in-order")).map(seconds_in)
+    expect solved.size > in_order.size
+      or (solved.size == in_order.size and solved.sum() + 60 <= in_order.sum())
+  }
+}
