@@ -14,6 +14,9 @@ pub var city = Frozen.of(City())
 pub var scenario = usual_scenario
 pub var comparison = Comparison(@city, Evening(@city, usual_scenario), usual_settings)
 
+// The position of the request whose passenger is picked out on both maps.
+pub var followed: Size? = none
+
 pub live settings = @comparison.pooled.policy.settings()
 
 pub live nearest_now = Tally.at(@comparison.nearest, playback.now)
@@ -29,6 +32,11 @@ pub fn tune(chosen: Settings) {
 
 pub fn set_scenario(chosen: Scenario) {
   if chosen == @scenario { return }
+
+  // Only the size of the fleet can change and leave the same passengers.
+  if chosen.storm != @scenario.storm or chosen.day != @scenario.day { @followed = none }
   @scenario = chosen
   @comparison = Comparison(@city, Evening(@city, chosen), @settings)
 }
+
+pub fn follow(request: Size?) { @followed = request }

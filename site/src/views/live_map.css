@@ -1,5 +1,5 @@
 .map { position: relative; overflow: hidden; container-type: inline-size; }
-.layers { position: relative; width: 100cqw; }
+.layers { position: relative; width: 100cqw; cursor: crosshair; }
 .traffic { position: absolute; inset: 0; width: 100%; height: 100%; will-change: contents; }
 
 path { fill: none; stroke-linecap: round; stroke-linejoin: round; }
@@ -37,3 +37,4 @@ path { fill: none; stroke-linecap: round; stroke-linejoin: round; }
 }
 .legend li { display: flex; align-items: center; gap: 0.25rem; margin: 0; }
 .legend svg { width: 1.3rem; }
+.legend .hint { color: var(--rain); }

@@ -1,11 +1,13 @@
 // One policy's fleet and passengers, moving through the streets.
 import extra/zoomable { Zoom, Zoomable }
 import ../dispatch/run { Run }
+import ../report/journey
 import ../report/scene { Scene }
 import ../state/experiment
 import ../state/playback
-import ../world/streets { height, width }
+import ../world/streets { Point, height, width }
 import ./shapes
+import ./spotlight { Spotlight, Story }
 import ./street_map { StreetMap }
 
 // The two maps share this, so that they always show the same streets.
@@ -15,9 +17,14 @@ pub view LiveMap(run: Frozen<Run>, title: Str) {
   live scene = Scene.at(experiment.city, run, playback.clock)
   live rain = run.evening.storm.strength(playback.now) * run.evening.storm.slowdown_percent
 
+  fn follow_whoever_is_at(click: PointerEvent) {
+    point = Point { x: click.x * width / click.width, y: click.y * height / click.height }
+    experiment.follow(journey.pick(experiment.city, run, playback.clock, point))
+  }
+
   <div class="map">
     <Zoomable label="Map: {title}" zoom={edit @zoom} most={4.0}>
-      <div class="layers">
+      <div class="layers" on.click={follow_whoever_is_at(event)}>
         <StreetMap/>
         <svg class="traffic" viewBox="0 0 {width} {height}" aria-hidden="true">
           <path class="tethers" d={shapes.tethers(@scene.driving_empty)}/>
@@ -33,6 +40,7 @@ pub view LiveMap(run: Frozen<Run>, title: Str) {
             <path class="canceled" d={shapes.cross(mark.at)} opacity={mark.freshness.to_fixed(2)}/>
           }
         </svg>
+        if experiment.followed is some(request) { <Spotlight run={run} request={request}/> }
       </div>
     </Zoomable>
     if @rain > 0 {
@@ -42,6 +50,7 @@ pub view LiveMap(run: Frozen<Run>, title: Str) {
         style.opacity={F64(@rain) / 3500.0}
       ></div>
     }
+    if experiment.followed is some(request) { <Story run={run} request={request}/> }
   </div>
 }
 
@@ -57,6 +66,7 @@ pub view Legend() {
     <li><Key><path class="free" d="M0 0h0"/></Key>"Free rider"</li>
     <li><Key><path class="waiting" d="M0 0h0"/></Key>"Waiting for a match"</li>
     <li><Key><path class="canceled" d="M-34-34l68 68m0-68l-68 68"/></Key>"Canceled"</li>
+    <li class="hint">"Click a passenger to follow them on both maps."</li>
   </ul>
 }
 

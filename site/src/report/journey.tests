@@ -1,0 +1,21 @@
+import ../world/streets { corner_at }
+import ./samples { small_run }
+
+test "a journey's route leads to the passenger, then to their destination, and then ends" {
+  city = City()
+  run = small_run(city)
+  expect Journey.at(city, run, 0, 30.0).route.last() == city.position(corner_at(8, 7))
+  expect Journey.at(city, run, 0, 56.0).route.first() == city.position(corner_at(8, 7))
+  expect Journey.at(city, run, 0, 56.0).route.last() == city.position(corner_at(8, 12))
+  expect Journey.at(city, run, 0, 177.0).route == [] and Journey.at(city, run, 1, 80.0).route == []
+}
+
+test "a click picks a passenger or their rider, and only while they're on the map" {
+  city = City()
+  run = small_run(city)
+  expect pick(city, run, 40.0, city.position(corner_at(3, 7))) == 2
+  expect pick(city, run, 40.0, city.position(corner_at(14, 7))) == 1
+  expect pick(city, run, 40.0, city.position(corner_at(1, 7))) == 1
+  expect pick(city, run, 40.0, city.position(corner_at(20, 18))) is none
+  expect pick(city, run, 100.0, city.position(corner_at(14, 7))) is none
+}

@@ -1,0 +1,27 @@
+.spotlight, .story { --tone: var(--waiting); }
+.stage-rider_coming { --tone: var(--empty); }
+.stage-riding, .stage-completed { --tone: var(--carrying); }
+.stage-gave_up, .stage-canceled { --tone: var(--lost); }
+
+.spotlight { position: absolute; inset: 0; width: 100%; height: 100%; background: #0b121c99; stroke-linejoin: round; stroke-linecap: round; }
+.route { fill: none; stroke: var(--tone); stroke-width: 36; }
+.origin { fill: none; stroke: var(--tone); stroke-width: 28; }
+.flag { fill: white; stroke: white; stroke-width: 22; }
+.rider { fill: var(--tone); stroke: white; stroke-width: 20; }
+
+.story {
+  position: absolute;
+  inset: 0.5rem 0.5rem auto;
+  display: flex;
+  align-items: center;
+  gap: 0.5rem;
+  padding: 0.3rem 0.3rem 0.3rem 0.7rem;
+  border-left: 3px solid var(--tone);
+  border-radius: 5px;
+  background: #131c29d9;
+  font-size: 0.9rem;
+  font-variant-numeric: tabular-nums;
+  line-height: 1.3;
+}
+.story p { flex: 1; margin: 0; }
+.story b { color: var(--tone); }

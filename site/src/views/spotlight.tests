@@ -1,0 +1,43 @@
+import test_tabs { BrowserTab, css }
+import ../page { open_at, pooled, run_of, text_of, usual }
+import ../report/samples { small_run }
+import ../world/city { City }
+
+test "the story tells each stage of each passenger's evening" {
+  run = small_run(City())
+  expect [5, 40, 100, 177].map(now => story(run, 0, now)) == [
+    "will ask for a ride at 17:00:10.",
+    "has waited 0:30 for rider 2, sent from 362 m away.",
+    "is on the way, after waiting 0:46 for rider 2, sent from 362 m away.",
+    "arrived at 17:02:57, after waiting 0:46 for rider 2, sent from 362 m away.",
+  ]
+  expect story(run, 1, 90) == "canceled after waiting 1:00 for rider 1, sent from 2.7 km away."
+  expect story(run, 2, 42) == "has waited 0:12 for a match."
+  expect story(run, 2, 90) == "gave up after 0:30 with no rider."
+}
+
+// Clicks where the evening's first passenger is waiting for their pool to close.
+fn click_first_passenger(tab: BrowserTab) {
+  first = run_of(usual, pooled(2000, 10)).evening.requests[0]
+  tab.type("Time", "{first.at}")
+  (at, box) = (streets.position(first.origin), tab.bounding_box(css(".pooled .layers")))
+  tab.point_at(css(".pooled .layers"), at.x / width * box.width, at.y / height * box.height)
+  tab.pointer_down()
+  tab.pointer_up()
+}
+
+test "a click on one map follows that passenger on both, until the requests change" with test_tabs {
+  set_time_limit(120s)
+  tab = open_at(0)
+  tab.resize(1440, 900)
+  click_first_passenger(tab)
+  expect text_of(tab, ".story b") == "Passenger #1|Passenger #1"
+  expect text_of(tab, ".pooled .story p") == "Passenger #1 has waited 0:00 for a match."
+  expect text_of(tab, ".nearest .story p").starts_with("Passenger #1 has waited 0:00 for rider ")
+
+  tab.type("Pickup radius", "2")
+  tab.type("Fleet", "2")
+  expect tab.count(css(".spotlight")) == 2
+  tab.click("Another day")
+  expect tab.count(css(".spotlight")) == 0 and tab.count(css(".story")) == 0
+}
