@@ -8,7 +8,7 @@ import ./views/studies { Studies }
 import ./views/timeline { Timeline }
 
 view Page() {
-  <main class="console dark">
+  <main id="top" class="console dark">
     <header>
       <h1>"Motorcycle Taxis in the Rain"</h1>
       <p>"One city, one fleet, the same requests. Two ways to decide who picks up whom."</p>

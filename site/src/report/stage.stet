@@ -1,9 +1,11 @@
 // Where a passenger or a rider stands at a given second of a run.
+import fields
 import ../dispatch/ledger { Leg, Match }
 import ../dispatch/run { Run }
 
 // A passenger who `gave_up` never had a rider, and one who `canceled` had one on the way.
 pub type Stage = yet_to_ask | waiting | rider_coming | riding | completed | gave_up | canceled
+pub Stage is fields.Fields
 
 pub fn of_passenger(run: Run, request: Size, now: Int) -> Stage {
   asked = run.evening.requests[request]

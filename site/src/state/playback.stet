@@ -32,6 +32,11 @@ pub fn stop_at(second: Int) {
   go_to(second)
 }
 
+pub fn replay_slowly_from(second: Int) {
+  go_to(second)
+  (@pace, @is_playing) = (:slow, true)
+}
+
 task play {
   run while @is_playing
 

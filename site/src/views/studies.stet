@@ -1,12 +1,14 @@
 // The closer looks that are under the maps, one at a time.
 import widgets/tabs
 import ../state/playback
+import ./passenger_log { PassengerLog }
 import ./pool_inspector { PoolInspector }
 import ./settings_map { SettingsMap }
 
 table Study | label: Str {
   settings  | "When does waiting help?"
   pool      | "Inside a pool"
+  passengers | "Every passenger"
 }
 
 pub view Studies() {
@@ -33,6 +35,7 @@ pub view Studies() {
       match @shown {
         :settings => <SettingsMap/>
         :pool => <PoolInspector/>
+        :passengers => <PassengerLog/>
       }
     </tabs.Panel>
   </section>

@@ -1,0 +1,58 @@
+import test_tabs { css }
+import ../dispatch/run { Run }
+import ../page { open_at, pooled, run_of, text_of, usual }
+
+with test_tabs
+
+fn is_served(run: Run, request: Size) -> Bool {
+  run.ledger.match_for(request) is some(made) and made.trip is not none and made.ends_at() <= 3600
+}
+
+fn is_lost(run: Run, request: Size) -> Bool {
+  asked = run.evening.requests[request]
+  made = run.ledger.match_for(request) else return asked.match_by <= 3600
+  made.trip is none and asked.pickup_by <= 3600
+}
+
+fn only_served_by(run: Run, other: Run) -> List<Int> {
+  List
+    .filled_by(run.evening.requests.size, request => request)
+    .filter(request => is_served(run, request) and is_lost(other, request))
+}
+
+test "the log says who's served by one policy alone, and a row has both of their waits" {
+  (nearest, ours) = (run_of(usual, :nearest_rider), run_of(usual, pooled(2000, 10)))
+  (gained, lost) = (only_served_by(ours, nearest), only_served_by(nearest, ours))
+  tab = open_at(0)
+  tab.click("Every passenger")
+  expect text_of(tab, ".summary b")
+    == "{gained.size} are served only by pooling|{lost.size} only by nearest rider"
+
+  request =
+    gained.first_where(id => id > 500 and nearest.ledger.match_for(id) is none) else panic("nobody")
+  asked = ours.evening.requests[request]
+  made = ours.ledger.match_for(request) else panic("they have no match")
+  tab.type(css("input[type=search]"), "{request + 1}")
+  expect tab.texts(css("tbody tr:first-of-type td")) == [
+    "#{request + 1}",
+    words.clock(asked.at),
+    "Gave up unmatched",
+    words.minutes(asked.match_by - asked.at),
+    "Completed",
+    words.minutes(made.approach.arrives - asked.at),
+    "Only pooled",
+    "Follow",
+  ]
+}
+
+test "Follow plays a passenger's evening slowly from when they ask, until it's dismissed" {
+  tab = open_at(3600)
+  tab.click("Every passenger")
+  tab.click("Follow passenger 7")
+  asked_at = run_of(usual, :nearest_rider).evening.requests[6].at
+  expect text_of(tab, ".clock b") == words.clock(asked_at) and tab.is_visible("Pause")
+  expect tab.attribute("10×", "aria-pressed") == "true"
+  expect text_of(tab, ".story b") == "Passenger #7|Passenger #7"
+  tab.click("Stop following, under Pooled")
+  expect tab.count(css(".story")) == 0
+}
