@@ -1,4 +1,5 @@
 import test_tabs { BrowserTab, css, open_tab, wait }
+import ./page { open_at, text_of }
 
 with test_tabs
 
@@ -24,4 +25,30 @@ test "the hour stops at its end, and Replay starts it over" {
   expect clock(tab) == "18:00:00" and tab.is_visible("Rain has passed")
   tab.click("Replay")
   expect clock(tab) == "17:00:00" and tab.is_visible("Pause")
+}
+
+test "the address keeps the experiment through a reload" {
+  tab = open_at(0)
+  tab.click("Monsoon")
+  tab.click("Another day")
+  tab.type("Fleet", "1")
+  tab.type("Pickup radius", "6")
+  tab.type("Pool requests for", "3")
+  verdict = text_of(tab, ".verdict")
+  tab.reload()
+  expect text_of(tab, ".slider b") == "No limit|20 s|100 riders" and tab.is_visible("Day 2")
+  expect text_of(tab, ".storms [aria-pressed=true]") == "Monsoon"
+  expect text_of(tab, ".verdict") == verdict
+}
+
+test "a damaged link gives the usual value for each part that makes no sense" {
+  tab = open_tab("/?weather=snow&riders=99999999999999999999&day=-4&radius=700&pool=0")
+  expect text_of(tab, ".slider b") == "700 m|10 s|160 riders" and tab.is_visible("Day 1")
+  expect text_of(tab, ".storms [aria-pressed=true]") == "Downpour"
+}
+
+test "the day after the last is the first" {
+  tab = open_tab("/?day=365")
+  tab.click("Another day")
+  expect tab.is_visible("Day 1")
 }

@@ -1,18 +1,19 @@
 // What's being simulated, and how it came out. Any change runs the whole hour again.
+import router
 import ../dispatch/comparison { Comparison }
 import ../dispatch/policy { Settings }
+import ../report/setup { Setup }
 import ../report/tally { Tally }
 import ../world/city { City }
 import ../world/evening { Evening, Scenario }
 import ../world/weather { hour }
 import ./playback
 
-const usual_scenario = Scenario { storm: :downpour, fleet_size: 160, day: 1 }
-const usual_settings = Settings { radius: 2000, window: 10 }
+var linked = Setup.read(name => router.query(name))
 
 pub var city = Frozen.of(City())
-pub var scenario = usual_scenario
-pub var comparison = Comparison(@city, Evening(@city, usual_scenario), usual_settings)
+pub var scenario = @linked.scenario
+pub var comparison = Comparison(@city, Evening(@city, @scenario), @linked.settings)
 
 // The position of the request whose passenger is picked out on both maps.
 pub var followed: Size? = none
@@ -27,7 +28,9 @@ pub live nearest_at_end = Tally.at(@comparison.nearest, hour)
 pub live pooled_at_end = Tally.at(@comparison.pooled, hour)
 
 pub fn tune(chosen: Settings) {
-  if chosen != @settings { @comparison = @comparison.retuned(@city, chosen) }
+  if chosen == @settings { return }
+  @comparison = @comparison.retuned(@city, chosen)
+  update_address()
 }
 
 pub fn set_scenario(chosen: Scenario) {
@@ -37,6 +40,14 @@ pub fn set_scenario(chosen: Scenario) {
   if chosen.storm != @scenario.storm or chosen.day != @scenario.day { @followed = none }
   @scenario = chosen
   @comparison = Comparison(@city, Evening(@city, chosen), @settings)
+  update_address()
+}
+
+// The address always leads back to this experiment, so it can be shared or reloaded.
+fn update_address() {
+  Scenario { storm, fleet_size, day } = @scenario
+  Settings { radius, window } = @settings
+  router.replace("?weather={storm.name}&riders={fleet_size}&day={day}&radius={radius}&pool={window}")
 }
 
 pub fn follow(request: Size?) { @followed = request }
