@@ -6,6 +6,9 @@
   --font-size: 14.5px;
   --background: light-dark(white, #080d15);
   --muted-foreground: light-dark(#4a5668, #9dabbe);
+  --secondary: light-dark(#e8edf4, #223044);
+  --muted: light-dark(#e8edf4, #1a2636);
+  --popover: light-dark(white, #1a2636);
   --panel: #131c29;
   --line: #ffffff17;
 
@@ -23,6 +26,8 @@
 .console > header { display: flex; flex-wrap: wrap; align-items: baseline; gap: 0 1rem; }
 .console > header h1 { margin: 0; font-size: 1.4rem; }
 .console > header p { margin: 0; color: var(--muted-foreground); }
+.console > header b { color: var(--empty); }
+.console > header button { align-self: center; margin-inline-start: auto; }
 
 .desk { display: grid; grid-template-columns: 17.5rem minmax(0, 1fr); align-items: start; gap: 1rem; }
 .screens { display: grid; grid-template-columns: minmax(0, 1fr); gap: 0.75rem; }

@@ -1,5 +1,7 @@
 // A dispatch console that runs one rainy hour under two policies, side by side.
+import icons { Icon }
 import ./state/experiment
+import ./views/about { About }
 import ./views/charts { Trends }
 import ./views/controls { Controls }
 import ./views/live_map { Legend }
@@ -8,10 +10,19 @@ import ./views/studies { Studies }
 import ./views/timeline { Timeline }
 
 view Page() {
+  var shows_about = false
+
   <main id="top" class="console dark">
     <header>
       <h1>"Motorcycle Taxis in the Rain"</h1>
-      <p>"One city, one fleet, the same requests. Two ways to decide who picks up whom."</p>
+      <p>
+        "Two identical fleets get the same requests. Watch the "
+        <b>"empty rides"</b>
+        " grow when the rain comes."
+      </p>
+      <button class="ghost small" on.click={@shows_about = true}>
+        <Icon name={icons.info}/>"How it works"
+      </button>
     </header>
     <Timeline/>
     <div class="desk">
@@ -34,5 +45,6 @@ view Page() {
         <Studies/>
       </div>
     </div>
+    if @shows_about { <About on.close={@shows_about = false}/> }
   </main>
 }

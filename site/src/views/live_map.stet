@@ -24,7 +24,8 @@ pub view LiveMap(run: Frozen<Run>, title: Str) {
 
   <div class="map">
     <Zoomable label="Map: {title}" zoom={edit @zoom} most={4.0}>
-      <div class="layers" on.click={follow_whoever_is_at(event)}>
+      // With a keyboard, a passenger can be followed from the list of them.
+      <div class="layers" role="presentation" on.click={follow_whoever_is_at(event)}>
         <StreetMap/>
         <svg class="traffic" viewBox="0 0 {width} {height}" aria-hidden="true">
           <path class="tethers" d={shapes.tethers(@scene.driving_empty)}/>

@@ -2,7 +2,10 @@
 .steps { display: flex; flex-wrap: wrap; grid-column: 1 / -1; gap: 0.5rem; }
 
 .pool-map { position: relative; overflow: hidden; border-radius: 6px; }
-.pool-map > svg { position: absolute; inset: 0; width: 100%; height: 100%; }
+.pool-map > svg { position: absolute; top: 0; width: 100%; }
+.pool-map p { margin: 0; padding-top: 0.3rem; color: var(--muted-foreground); font-size: 0.85rem; text-align: center; }
+.rider-key { color: var(--free); }
+.passenger-key { margin-left: 1rem; color: var(--waiting); }
 path { fill: none; stroke-linecap: round; }
 path.solved { stroke: var(--pooled); stroke-width: 48; }
 path.in-order { stroke: white; stroke-width: 16; stroke-dasharray: 40 50; }

@@ -44,7 +44,7 @@ pub view PoolInspector() {
       } else {
         <ul class="plans">
           <li class="solved"><b>"Solved as one problem: "</b>{describe(@study.solved)}</li>
-          <li class="in-order"><b>"Nearest rider, in order: "</b>{describe(@study.in_order)}</li>
+          <li class="in-order"><b>"Nearest first, same radius: "</b>{describe(@study.in_order)}</li>
         </ul>
         <Matrix study={@study}/>
       }
@@ -80,6 +80,7 @@ view PoolMap(study: PoolStudy) {
         d={shapes.dots(study.roll.passengers.map(waiting => place(waiting.corner)))}
       />
     </svg>
+    <p><span class="rider-key">"●"</span>" Free rider "<span class="passenger-key">"●"</span>" Passenger"</p>
   </div>
 }
 

@@ -26,9 +26,9 @@ pub const longest_wait_for_match = 75
 pub const shortest_wait_for_pickup = 360
 pub const longest_wait_for_pickup = 780
 
-const dry_requests_a_minute = 18.0
-const shortest_trip = 700
-const longest_trip = 2400
+pub const dry_requests_a_minute = 18.0
+pub const shortest_trip = 700
+pub const longest_trip = 2400
 
 // People gather round these places, each of which is at a column and a row.
 pub table Hub | label: Str        | column: Int | row: Int {

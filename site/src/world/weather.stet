@@ -18,7 +18,7 @@ const rain_peaks = 780
 const rain_eases = 2700
 pub const rain_ends = 3000
 
-const dry_meters_a_minute = 480
+pub const dry_meters_a_minute = 480
 
 // How hard it's raining, as a percentage of the storm's height.
 pub fn Storm.strength(self, at: Int) -> Int {
