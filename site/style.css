@@ -30,7 +30,8 @@
 .console > header button { align-self: center; margin-inline-start: auto; }
 
 .desk { display: grid; grid-template-columns: 17.5rem minmax(0, 1fr); align-items: start; gap: 1rem; }
-.screens { display: grid; grid-template-columns: minmax(0, 1fr); gap: 0.75rem; }
+.desk > * { grid-column: 2; }
+.desk > aside { grid-area: 1 / 1 / 4; }
 .policies { display: grid; grid-template-columns: repeat(2, minmax(0, 1fr)); gap: 1rem; }
 
 :where(.panel) { padding: 0.75rem 0.9rem 0.9rem; border-radius: 8px; background: var(--panel); }
@@ -40,9 +41,11 @@
 
 @media (max-width: 1100px) {
   .desk { grid-template-columns: minmax(0, 1fr); }
+  .desk > *, .desk > aside { grid-area: auto; }
 }
 
 @media (max-width: 700px) {
   .console { padding-inline: 0.75rem; }
+  .console > header button { margin-inline-start: -0.5rem; }
   .policies { grid-template-columns: minmax(0, 1fr); }
 }

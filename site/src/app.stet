@@ -25,25 +25,23 @@ view Page() {
       </button>
     </header>
     <Timeline/>
+    <Legend/>
     <div class="desk">
-      <Controls/>
-      <div class="screens">
-        <div class="policies">
-          <PolicyPanel
-            run={experiment.comparison.nearest}
-            tally={experiment.nearest_now}
-            history={experiment.nearest_history}
-          />
-          <PolicyPanel
-            run={experiment.comparison.pooled}
-            tally={experiment.pooled_now}
-            history={experiment.pooled_history}
-          />
-        </div>
-        <Legend/>
-        <Trends/>
-        <Studies/>
+      <div class="policies">
+        <PolicyPanel
+          run={experiment.comparison.nearest}
+          tally={experiment.nearest_now}
+          history={experiment.nearest_history}
+        />
+        <PolicyPanel
+          run={experiment.comparison.pooled}
+          tally={experiment.pooled_now}
+          history={experiment.pooled_history}
+        />
       </div>
+      <Controls/>
+      <Trends/>
+      <Studies/>
     </div>
     if @shows_about { <About on.close={@shows_about = false}/> }
   </main>

@@ -61,3 +61,14 @@ test "How it works gives the model's figures, and closes again" {
   tab.press("escape")
   expect tab.count(css("dialog")) == 0
 }
+
+test "every part fits a phone" {
+  set_time_limit(120s)
+  tab = open_at(2100)
+  tab.resize(360, 780)
+  wait(1s)
+  for study in ["When does waiting help?", "Inside a pool", "Every passenger"] {
+    tab.click(study)
+    expect not tab.overflows_horizontally(css("html"))
+  }
+}

@@ -14,7 +14,8 @@ pub const usual = Setup {
 pub fn Setup.read(query: fn(Str) -> Text?) -> Setup {
   storm = Storm.from_name(query("weather") else "") else usual.scenario.storm
   day = Day.of(number(query("day"))) else usual.scenario.day
-  (riders, meters, seconds) = (number(query("riders")), number(query("radius")), number(query("pool")))
+  (riders, meters, seconds) =
+    (number(query("riders")), number(query("radius")), number(query("pool")))
   Setup {
     scenario: Scenario {
       storm,

@@ -47,7 +47,9 @@ pub fn set_scenario(chosen: Scenario) {
 fn update_address() {
   Scenario { storm, fleet_size, day } = @scenario
   Settings { radius, window } = @settings
-  router.replace("?weather={storm.name}&riders={fleet_size}&day={day}&radius={radius}&pool={window}")
+  router.replace(
+    "?weather={storm.name}&riders={fleet_size}&day={day}&radius={radius}&pool={window}"
+  )
 }
 
 pub fn follow(request: Size?) { @followed = request }

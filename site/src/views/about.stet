@@ -1,13 +1,8 @@
 // What the model assumes, so that nobody takes it for more than it is.
 import widgets/dialog
 import ../world/evening {
-  dry_requests_a_minute,
-  longest_trip,
-  longest_wait_for_match,
-  longest_wait_for_pickup,
-  shortest_trip,
-  shortest_wait_for_match,
-  shortest_wait_for_pickup,
+  dry_requests_a_minute, longest_trip, longest_wait_for_match, longest_wait_for_pickup,
+  shortest_trip, shortest_wait_for_match, shortest_wait_for_pickup,
 }
 import ../world/weather { dry_meters_a_minute }
 import ./words { distance }
@@ -50,7 +45,9 @@ pub view About(on.close) {
         " Neither policy knows how patient anyone is."
       </li>
       <li>"Riders accept every match, and wait wherever their last ride ended."</li>
-      <li>"Changing a setting runs the whole hour again, as if it had been that way since 17:00."</li>
+      <li>
+        "Changing a setting runs the whole hour again, as if it had been that way since 17:00."
+      </li>
       <li>"The city and its numbers are made up. They show a mechanism, and forecast nothing."</li>
     </ul>
   </dialog.Dialog>

@@ -1,6 +1,6 @@
-.controls { position: sticky; top: 4rem; display: grid; gap: 1rem; }
+.controls { display: grid; gap: 1rem; }
 section { display: grid; gap: 0.7rem; align-content: start; }
-.dispatch { --primary: var(--policy); --primary-text: var(--policy); border-top: 2px solid var(--policy); }
+.dispatch { border-top: 2px solid var(--policy); }
 .dispatch h2 { color: var(--policy); }
 
 .slider { gap: 0.15rem; }
@@ -12,10 +12,15 @@ section { display: grid; gap: 0.7rem; align-content: start; }
 .verdict.behind b { color: var(--lost); }
 
 .storms { display: grid; grid-template-columns: 1fr 1fr; gap: 0.35rem; }
-.storms [aria-pressed="true"] { border-color: var(--rain); background: #6db6ff26; color: var(--rain); }
+.storms [aria-pressed="true"] { background: var(--rain); color: var(--background); font-weight: 600; }
 .effect { color: var(--muted-foreground); }
 .day { display: flex; align-items: center; justify-content: space-between; }
 
+@media (min-width: 1101px) and (min-height: 600px) {
+  .controls { position: sticky; top: 4rem; }
+}
+
 @media (max-width: 1100px) {
-  .controls { position: static; grid-template-columns: repeat(auto-fit, minmax(16rem, 1fr)); }
+  .controls { grid-template-columns: repeat(auto-fit, minmax(16rem, 1fr)); }
+  .verdict { min-height: 3em; }
 }

@@ -28,9 +28,9 @@ path { fill: none; stroke-linecap: round; stroke-linejoin: round; }
 .legend {
   display: flex;
   flex-wrap: wrap;
-  justify-content: center;
+  justify-content: end;
   gap: 0.2rem 1.25rem;
-  margin: 0;
+  margin: 0 0 0.6rem;
   padding: 0;
   color: var(--muted-foreground);
   font-size: 0.85rem;
@@ -38,3 +38,7 @@ path { fill: none; stroke-linecap: round; stroke-linejoin: round; }
 .legend li { display: flex; align-items: center; gap: 0.25rem; margin: 0; }
 .legend svg { width: 1.3rem; }
 .legend .hint { color: var(--rain); }
+
+@media (max-width: 1100px) {
+  .legend { justify-content: start; column-gap: 0.8rem; }
+}

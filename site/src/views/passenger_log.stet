@@ -34,7 +34,6 @@ pub view PassengerLog() {
     column("pooled.stage", "Pooled", searchable: false),
     column("pooled.wait", "Pooled wait", searchable: false),
     column("served_by", "Served by", options: @choices, searchable: false),
-    data_table.actions_column("Follow", width: 96),
   ]
   live table =
     data_table.table(@rows, row => "{row.number}", @columns, @query, on.query: @query = value)
@@ -47,27 +46,27 @@ pub view PassengerLog() {
     ", and "
     <b class="nearest">"{served(:only_nearest)} only by nearest rider"</b>
     ". Another {served(:unfinished)} are still waiting or riding at 18:00, under one or both."
+    " Pick a number to follow that passenger."
   </p>
-  <DataTable table={@table} label="Passengers" class="in-pane">
+  <DataTable table={@table} label="Passengers">
     view cell(row, field) {
       match field {
-        "number" => "#{row.number}"
+        "number" => <FollowButton row={row}/>
         "asked_at" => "{words.clock(row.asked_at)}"
         "nearest.stage" => <Outcome fate={row.nearest}/>
         "nearest.wait" => "{wait(row.nearest)}"
         "pooled.stage" => <Outcome fate={row.pooled}/>
         "pooled.wait" => "{wait(row.pooled)}"
-        "served_by" => "{row.served_by.label}"
-        else => <button
-          class="small"
-          aria-label="Follow passenger {row.number}"
-          on.click={watch(row)}
-        >
-          "Follow"
-        </button>
+        else => "{row.served_by.label}"
       }
     }
   </DataTable>
+}
+
+view FollowButton(row: Fates) {
+  <button class="link" aria-label="Follow passenger {row.number}" on.click={watch(row)}>
+    "#{row.number}"
+  </button>
 }
 
 fn wait(fate: Fate) -> Text { fate.wait.map(words.minutes) else "–" }

@@ -41,7 +41,6 @@ test "the log says who's served by one policy alone, and a row has both of their
     "Completed",
     words.minutes(made.approach.arrives - asked.at),
     "Only pooled",
-    "Follow",
   ]
 }
 

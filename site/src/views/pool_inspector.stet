@@ -80,7 +80,12 @@ view PoolMap(study: PoolStudy) {
         d={shapes.dots(study.roll.passengers.map(waiting => place(waiting.corner)))}
       />
     </svg>
-    <p><span class="rider-key">"●"</span>" Free rider "<span class="passenger-key">"●"</span>" Passenger"</p>
+    <p>
+      <span class="rider-key">"●"</span>
+      " Free rider "
+      <span class="passenger-key">"●"</span>
+      " Passenger"
+    </p>
   </div>
 }
 

@@ -1,4 +1,10 @@
 /* A fixed least height keeps the page from jumping as the tabs change. */
-.studies { --background: var(--panel); min-height: 34rem; padding-top: 0.3rem; }
+.studies { min-height: 34rem; padding-top: 0.3rem; }
 .studies :global([role="tab"]) { font-size: 1.05rem; font-weight: 600; }
 .studies :global([role="tabpanel"]) { padding-top: 1rem; }
+.studies :global(tr) { --row-background: var(--panel); }
+
+@media (max-width: 700px) {
+  .studies :global([role="tablist"]) { gap: 0.75rem; }
+  .studies :global([role="tab"]) { flex: 1; height: auto; font-size: 0.9rem; white-space: normal; }
+}

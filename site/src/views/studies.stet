@@ -5,9 +5,9 @@ import ./passenger_log { PassengerLog }
 import ./pool_inspector { PoolInspector }
 import ./settings_map { SettingsMap }
 
-table Study | label: Str {
-  settings  | "When does waiting help?"
-  pool      | "Inside a pool"
+table Study  | label: Str {
+  settings   | "When does waiting help?"
+  pool       | "Inside a pool"
   passengers | "Every passenger"
 }
 

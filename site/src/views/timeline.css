@@ -38,7 +38,8 @@ input::-moz-range-thumb { width: 5px; height: 100%; border: 0; border-radius: 3p
 
 @media (max-width: 700px) {
   .timeline { flex-wrap: wrap; justify-content: space-between; column-gap: 0.5rem; }
-  .play { width: 5.75rem; }
+  .play { width: 5.5rem; padding-inline: 0; }
+  .segmented button { padding-inline: 0.4rem; }
   .clock { width: 6.5rem; }
   .clock b { font-size: 1.2rem; }
   .strip { order: 1; flex-basis: 100%; height: 2rem; }
