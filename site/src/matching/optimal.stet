@@ -14,7 +14,12 @@ pub fn plan(pool: Pool) -> Plan {
   for passenger in 0..pool.pickups.size {
     invariant is_balanced(pool, market) and market.plan.size == passenger
 
-    admit(pool, edit market)
+    // With a tight radius most passengers have nobody in reach, and they need no search.
+    if pool.pickups[passenger].all(pickup => pickup is none) {
+      market.plan.push(none)
+    } else {
+      admit(pool, edit market)
+    }
   }
 
   proof duality.balanced_is_best(pool, market)
