@@ -72,3 +72,10 @@ test "every part fits a phone" {
     expect not tab.overflows_horizontally(css("html"))
   }
 }
+
+test "clicking and typing at random never breaks the page" {
+  set_time_limit(300s)
+  tab = open_tab("/?riders=80")
+  tab.set_frame_rate(2)
+  tab.run_random_steps(40)
+}

@@ -8,6 +8,9 @@ import ../world/weather { Speed }
 import ./ledger { Leg, Match }
 
 pub fn seconds_to_ride(meters: Meters, speed: Speed) -> PickupSeconds {
+  // It's the first whole second by which the distance has been covered.
+  claim (result - 1) * speed < meters * 60 <= result * speed
+
   (meters * 60).ceil_div(speed)
 }
 
@@ -25,6 +28,13 @@ pub fn send(
   now: Int,
 ) -> Match {
   claim result.rider == rider and result.request == request and result.made_at() == now
+
+  // Nobody is carried after they've canceled, or to anywhere but where they asked to go.
+  claim if result.trip is some(trip) {
+    trip.departs <= evening.requests[request].pickup_by
+      and trip.from == evening.requests[request].origin
+      and trip.to == evening.requests[request].destination
+  }
 
   asked = evening.requests[request]
   speed = evening.storm.speed(now)

@@ -57,3 +57,15 @@ pub spec fn is_no_worse(pool: Pool, plan: [Size?], other: [Size?]) -> Bool {
     or (match_count(plan) == match_count(other)
       and total_seconds(pool, plan) <= total_seconds(pool, other))
 }
+
+// The harm that a best plan must never do: leave a passenger waiting while a rider who's in reach
+// stands idle.
+pub proof fn strands_nobody(pool: Pool, plan: Plan, passenger: Size, rider: Size) {
+  require is_best(pool, plan), is_in_reach(pool, passenger, rider)
+  claim plan[passenger] is not none or plan.has(some(rider))
+
+  if plan[passenger] is none and not plan.has(some(rider)) {
+    spec better = plan.with_item_at(passenger, some(rider))
+    prove is_allowed(pool, better) and not is_no_worse(pool, plan, better)
+  }
+}

@@ -24,16 +24,18 @@ pub const dry_meters_a_minute = 480
 pub fn Storm.strength(self, at: Int) -> Int {
   claim 0 <= result <= 100
 
-  if self == :dry { return 0 }
+  if self == :dry or not (rain_starts < at < rain_ends) { return 0 }
   rising = (at - rain_starts) * 100 / (rain_peaks - rain_starts)
   falling = (rain_ends - at) * 100 / (rain_ends - rain_eases)
-  min(rising, falling).clamp(0, 100)
+  min(min(rising, falling), 100)
 }
 
 // In meters a minute.
 pub type Speed = Int where 60 <= it <= 1000
 
 pub fn Storm.speed(self, at: Int) -> Speed {
+  claim never panics
+
   dry_meters_a_minute - dry_meters_a_minute * @slowdown_percent * @strength(at) / 10_000
 }
 
