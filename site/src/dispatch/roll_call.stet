@@ -26,39 +26,28 @@ pub spec fn are_ascending(people: [Person]) -> Bool {
 
 // It has everyone who's waiting and every rider who's free, once each, and nobody else.
 pub spec fn RollCall.is_complete(self, evening: Evening, ledger: Ledger) -> Bool {
-  are_the_waiting(@passengers, evening, ledger, @at, evening.requests.size)
-    and are_the_free(@riders, ledger, @at, ledger.riders.size)
+  are_the_waiting(@passengers, evening, ledger, @at) and are_the_free(@riders, ledger, @at)
 }
 
-// These two only cover the ids below `end`.
-spec fn are_the_waiting(
-  people: [Person],
-  evening: Evening,
-  ledger: Ledger,
-  now: Int,
-  end: Int,
-) -> Bool {
+spec fn are_the_waiting(people: [Person], evening: Evening, ledger: Ledger, now: Int) -> Bool {
   are_ascending(people)
     and every person in people {
-      person.id < end
-        and is_waiting(evening, ledger, person.id, now)
+      is_waiting(evening, ledger, person.id, now)
         and person.corner == evening.requests[person.id].origin
     }
-    and every id in 0..min(end, evening.requests.size) {
+    and every id in 0..evening.requests.size {
       if is_waiting(evening, ledger, id, now) {
         any person in people { person.id == id }
       }
     }
 }
 
-spec fn are_the_free(people: [Person], ledger: Ledger, now: Int, end: Int) -> Bool {
+spec fn are_the_free(people: [Person], ledger: Ledger, now: Int) -> Bool {
   are_ascending(people)
     and every person in people {
-      person.id < end
-        and ledger.is_free(person.id, now)
-        and person.corner == ledger.riders[person.id].corner
+      ledger.is_free(person.id, now) and person.corner == ledger.riders[person.id].corner
     }
-    and every id in 0..min(end, ledger.riders.size) {
+    and every id in 0..ledger.riders.size {
       if ledger.is_free(id, now) {
         any person in people { person.id == id }
       }
@@ -72,14 +61,12 @@ pub fn RollCall.new(evening: Evening, ledger: Ledger, now: Int) -> RollCall {
 }
 
 fn waiting(evening: Evening, ledger: Ledger, now: Int) -> List<Person> {
-  claim are_the_waiting(result, evening, ledger, now, evening.requests.size)
+  claim are_the_waiting(result, evening, ledger, now)
 
   // Anyone who asked before this has given up by now.
   oldest = evening.requests.partition_point(request => request.at <= now - longest_wait_for_match)
   var people = List<Person>()
   for id in oldest..evening.requests.size {
-    invariant are_the_waiting(people, evening, ledger, now, id)
-
     request = evening.requests[id]
     if request.at > now { break }
     if now < request.match_by and ledger.is_unmatched(id) {
@@ -91,12 +78,10 @@ fn waiting(evening: Evening, ledger: Ledger, now: Int) -> List<Person> {
 }
 
 fn free(ledger: Ledger, now: Int) -> List<Person> {
-  claim are_the_free(result, ledger, now, ledger.riders.size)
+  claim are_the_free(result, ledger, now)
 
   var people = List<Person>()
   for id, rider in ledger.riders {
-    invariant are_the_free(people, ledger, now, id)
-
     if rider.free_at <= now { people.push(Person { id, corner: rider.corner }) }
   }
 

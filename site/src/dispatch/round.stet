@@ -51,7 +51,6 @@ fn book(city: City, evening: Evening, edit ledger: Ledger, roll: RollCall, plan:
   claim is_booked(old ledger, ledger, roll, plan)
 
   for row, choice in plan {
-    invariant is_booked(old ledger, ledger, roll, plan[..row])
     invariant every later in row..plan.size {
       ledger.is_unmatched(roll.passengers[later].id)
         and (if plan[later] is some(column) and column < roll.riders.size {

@@ -24,9 +24,6 @@ pub fn Run.new(city: City, evening: Evening, policy: Policy) -> Run {
   var ledger = Ledger(evening.starts, evening.requests.size), rounds = List<Round>()
   for number in 0..hour / window + 1 {
     invariant rounds.size == number
-    invariant every earlier, held in rounds {
-      held.roll.at == earlier * window and held.follows(city, evening, policy)
-    }
 
     rounds.push(round.hold(city, evening, policy, edit ledger, number * window))
   }

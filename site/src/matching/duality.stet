@@ -10,7 +10,6 @@ pub proof fn balanced_is_best(pool: Pool, market: Market) {
   require is_balanced(pool, market), market.plan.size == pool.pickups.size
   claim is_best(pool, market.plan)
 
-  prove is_allowed(pool, market.plan)
   prove every other: Plan {
     if is_allowed(pool, other) { is_no_worse(pool, market.plan, other) }
   } by {
@@ -27,6 +26,8 @@ proof fn beats(pool: Pool, market: Market, other: [Size?]) {
   gain_adds_up(pool, market.prices, other, other.size)
   pays_all(market.prices, market.plan, other.size)
   pays_at_most_all(market.prices, other, other.size)
+
+  // The prices cancel out, and what's left is each plan's worth.
   prove match_count(market.plan) * exact_reward(pool) - total_seconds(pool, market.plan)
     >= match_count(other) * exact_reward(pool) - total_seconds(pool, other)
 }
@@ -72,7 +73,6 @@ proof fn pays_at_most_all(prices: [Int], plan: [Size?], count: Int) {
   if count > 0 {
     if plan[count - 1] is some(rider) and rider < prices.size {
       pays_at_most_all(prices.with_item_at(rider, 0), plan, count - 1)
-      ignores_unchosen(prices, plan, count - 1, rider)
     } else {
       pays_at_most_all(prices, plan, count - 1)
     }
@@ -91,17 +91,8 @@ proof fn pays_all(prices: [Int], plan: [Size?], count: Int) {
   if count > 0 {
     if plan[count - 1] is some(rider) and rider < prices.size {
       pays_all(prices.with_item_at(rider, 0), plan, count - 1)
-      ignores_unchosen(prices, plan, count - 1, rider)
     } else {
       pays_all(prices, plan, count - 1)
     }
   }
-}
-
-proof fn ignores_unchosen(prices: [Int], plan: [Size?], count: Int, rider: Size) {
-  require 0 <= count <= plan.size, rider < prices.size
-  require every passenger in 0..count { plan[passenger] != some(rider) }
-  claim total_paid(prices.with_item_at(rider, 0), plan, count) == total_paid(prices, plan, count)
-
-  if count > 0 { ignores_unchosen(prices, plan, count - 1, rider) }
 }

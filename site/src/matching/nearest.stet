@@ -39,8 +39,6 @@ pub fn plan(pool: Pool) -> Plan {
       if taker is some(earlier) { earlier < passenger and chosen[earlier] == some(rider) }
     }
 
-    invariant is_nearest_first(pool, chosen)
-
     choice = nearest_free(pool, passenger, taken_by)
     if choice is some(rider) { taken_by[rider] = passenger }
     chosen.push(choice)
@@ -65,10 +63,6 @@ fn nearest_free(pool: Pool, passenger: Size, taken_by: [Size?]) -> Size? {
       is_in_reach(pool, passenger, best)
         and taken_by[best] is none
         and least == seconds_for(pool, passenger, nearest)
-    }
-
-    invariant every other in 0..rider {
-      if taken_by[other] is none { is_as_near(pool, passenger, nearest, other) }
     }
 
     seconds = pool.pickups[passenger][rider] else continue

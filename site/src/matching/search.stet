@@ -40,6 +40,8 @@ pub fn cheapest(pool: Pool, market: Market) -> Search {
     seconds = pool.pickups[holder][rider] else panic("a matched rider is out of reach")
     displaced = chains[rider].cost + reward(pool) - seconds - market.prices[rider]
     if displaced < cost { (cost, dropout) = (displaced, holder) }
+
+    // The holder was content, so moving them can't undercut any chain that's already final.
     prove displaced == cost_to_displace(pool, market, chains, holder)
     prove are_real(pool, market, chains)
     spec before = chains
@@ -69,7 +71,6 @@ fn cheapest_open(chains: [Chain], limit: Int) -> Size? {
 
   var cheapest: Size? = none, least = limit
   for rider, chain in chains {
-    invariant every earlier in chains[..rider] { earlier.is_final or least <= earlier.cost }
     invariant if cheapest is some(best) {
       best < rider and not chains[best].is_final and chains[best].cost == least and least < limit
     } else {

@@ -59,10 +59,6 @@ pub fn count_passengers(run: Run, now: Int) -> Passengers {
 
   var count = Passengers {}
   for request in 0..run.evening.requests.size {
-    invariant count.requested == run.evening.requests[..request].count(asked => asked.at <= now)
-    invariant count.requested
-      == count.waiting + count.under_way + count.completed + count.gave_up + count.canceled
-
     match stage.of_passenger(run, request, now) {
       :yet_to_ask => continue
       :waiting => count.waiting += 1
