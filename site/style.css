@@ -29,7 +29,12 @@
 .console > header b { color: var(--empty); }
 .console > header button { align-self: center; margin-inline-start: auto; }
 
-.desk { display: grid; grid-template-columns: 17.5rem minmax(0, 1fr); align-items: start; gap: 1rem; }
+.desk {
+  display: grid;
+  grid-template-columns: 17.5rem minmax(0, 1fr);
+  align-items: start;
+  gap: 1rem;
+}
 .desk > * { grid-column: 2; }
 .desk > aside { grid-area: 1 / 1 / 4; }
 .policies { display: grid; grid-template-columns: repeat(2, minmax(0, 1fr)); gap: 1rem; }

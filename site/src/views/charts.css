@@ -2,7 +2,12 @@ svg { display: block; width: 100%; overflow: visible; }
 path, polyline { fill: none; vector-effect: non-scaling-stroke; }
 .future { fill: var(--panel); opacity: 0.62; }
 .now { stroke: white; stroke-width: 1.5; }
-.times, .scale { display: flex; justify-content: space-between; color: var(--muted-foreground); font-size: 0.72rem; }
+.times, .scale {
+  display: flex;
+  justify-content: space-between;
+  color: var(--muted-foreground);
+  font-size: 0.72rem;
+}
 
 .fleet-chart svg { height: 4rem; margin: 0.3rem 0 0.15rem; }
 .free { fill: var(--free); opacity: 0.55; }

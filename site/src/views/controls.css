@@ -12,7 +12,11 @@ section { display: grid; gap: 0.7rem; align-content: start; }
 .verdict.behind b { color: var(--lost); }
 
 .storms { display: grid; grid-template-columns: 1fr 1fr; gap: 0.35rem; }
-.storms [aria-pressed="true"] { background: var(--rain); color: var(--background); font-weight: 600; }
+.storms [aria-pressed="true"] {
+  background: var(--rain);
+  color: var(--background);
+  font-weight: 600;
+}
 .effect { color: var(--muted-foreground); }
 .day { display: flex; align-items: center; justify-content: space-between; }
 

@@ -3,7 +3,15 @@
 .stage-riding, .stage-completed { --tone: var(--carrying); }
 .stage-gave_up, .stage-canceled { --tone: var(--lost); }
 
-.spotlight { position: absolute; inset: 0; width: 100%; height: 100%; background: #0b121c99; stroke-linejoin: round; stroke-linecap: round; }
+.spotlight {
+  position: absolute;
+  inset: 0;
+  width: 100%;
+  height: 100%;
+  background: #0b121c99;
+  stroke-linejoin: round;
+  stroke-linecap: round;
+}
 .route { fill: none; stroke: var(--tone); stroke-width: 36; }
 .origin { fill: none; stroke: var(--tone); stroke-width: 28; }
 .flag { fill: white; stroke: white; stroke-width: 22; }

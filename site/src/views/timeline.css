@@ -14,7 +14,13 @@
 .clock b { font-size: 1.45rem; font-variant-numeric: tabular-nums; }
 .clock small { color: var(--rain); }
 
-.strip { position: relative; flex: 1; height: 2.6rem; border-radius: 6px; background: var(--panel); }
+.strip {
+  position: relative;
+  flex: 1;
+  height: 2.6rem;
+  border-radius: 6px;
+  background: var(--panel);
+}
 .strip > * { position: absolute; inset: 0; width: 100%; height: 100%; margin: 0; }
 .rainfall { fill: var(--rain); opacity: 0.3; }
 .elapsed { fill: white; opacity: 0.07; }
@@ -34,7 +40,13 @@ input::-webkit-slider-thumb {
   border-radius: 3px;
   background: white;
 }
-input::-moz-range-thumb { width: 5px; height: 100%; border: 0; border-radius: 3px; background: white; }
+input::-moz-range-thumb {
+  width: 5px;
+  height: 100%;
+  border: 0;
+  border-radius: 3px;
+  background: white;
+}
 
 @media (max-width: 700px) {
   .timeline { flex-wrap: wrap; justify-content: space-between; column-gap: 0.5rem; }
