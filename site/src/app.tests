@@ -1,5 +1,5 @@
 import test_tabs { BrowserTab, css, open_tab, wait }
-import ./page { open_at, text_of }
+import ./page { open_at, path_of, text_of }
 
 with test_tabs
 
@@ -25,6 +25,13 @@ test "the hour stops at its end, and Replay starts it over" {
   expect clock(tab) == "18:00:00" and tab.is_visible("Rain has passed")
   tab.click("Replay")
   expect clock(tab) == "17:00:00" and tab.is_visible("Pause")
+}
+
+test "the strip under the clock rises and falls with the rain" {
+  tab = open_at(0)
+  for point in ["L600 40L", "L780 15L", "L2700 15L", "L3000 40L"] {
+    expect path_of(tab, ".rainfall").contains(point)
+  }
 }
 
 test "the address keeps the experiment through a reload" {

@@ -1,8 +1,8 @@
 import test_tabs { BrowserTab, css }
 import ../dispatch/ledger { Leg }
 import ../page {
-  canceled_by, completed_by, gave_up_by, is_carrying, is_driving_empty, open_at, pooled, run_of,
-  text_of, usual,
+  canceled_by, completed_by, gave_up_by, is_carrying, is_driving_empty, open_at, path_of, pooled,
+  run_of, text_of, usual,
 }
 
 with test_tabs
@@ -13,7 +13,7 @@ fn ridden(leg: Leg, now: Int) -> F64 {
 }
 
 fn marks(tab: BrowserTab, selector: Str) -> Int {
-  (tab.attribute(css(selector), "d") else "").bytes.count(byte => byte == 'M')
+  path_of(tab, selector).bytes.count(byte => byte == 'M')
 }
 
 test "each side's figures, map and bar are those of its own policy" {
@@ -45,6 +45,14 @@ test "each side's figures, map and bar are those of its own policy" {
   expect marks(tab, "{side} .traffic .driving-empty") == driving_empty
   expect marks(tab, "{side} .traffic .free") == 160 - carrying - driving_empty
   expect marks(tab, "{side} .traffic .waiting") == requested - made.size - gave_up_by(run, now)
+  fetching = made.count(sent => {
+    is_driving_empty(sent, now) and now < run.evening.requests[sent.request].pickup_by
+  })
+
+  expect marks(tab, "{side} .traffic .tethers") == fetching
+  expect (tab.attribute(css("{side} .bar .carrying"), "style") else "").contains(
+    " {F64(carrying) / 1.6}%"
+  )
   expect text_of(tab, "{side} .fleet p").ends_with(" {carrying} with a passenger")
   expect (tab.attribute(css("{side} .bar .driving-empty"), "style") else "").contains(
     " {F64(driving_empty) / 1.6}%"

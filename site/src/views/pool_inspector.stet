@@ -34,7 +34,8 @@ pub view PoolInspector() {
     <PoolMap study={@study}/>
     <div class="working">
       <h3>
-        "{words.clock(@study.roll.at)}: {@study.roll.passengers.size.with_noun("passenger", "passengers")}"
+        "{words.clock(@study.roll.at)}: "
+        "{@study.roll.passengers.size.with_noun("passenger", "passengers")}"
         " waiting, {@study.roll.riders.size.with_noun("rider", "riders")} free"
       </h3>
       if @study.solved.matches == 0 {

@@ -1,5 +1,5 @@
 import test_tabs { css, open_tab }
-import ../page { open_at, pooled, run_of, text_of, usual }
+import ../page { open_at, path_of, pooled, run_of, text_of, usual }
 
 with test_tabs
 
@@ -28,7 +28,7 @@ test "the pool that's shown has the matches that were really made" {
     expect tab.texts(css(".matrix th")).has("Rider {sent.rider + 1}")
     expect tab.texts(css(".matrix th")).has("#{sent.request + 1}")
     from = streets.position(sent.approach.from)
-    expect (tab.attribute(css("path.solved"), "d") else "").contains(shapes.line([from]) + "L")
+    expect path_of(tab, "path.solved").contains(shapes.line([from]) + "L")
   }
 }
 
@@ -64,5 +64,10 @@ test "a pool where solving wins has more matches, or a minute less of pickups" {
     in_order = tab.texts(css("td.in-order")).map(seconds_in)
     expect solved.size > in_order.size
       or (solved.size == in_order.size and solved.sum() + 60 <= in_order.sum())
+
+    expect text_of(tab, "li.in-order").contains(": {in_order.size} match")
+    expect text_of(tab, "li.in-order").ends_with(", {words.minutes(in_order.sum())} of pickups")
+    expect path_of(tab, "path.in-order").bytes.count(byte => byte == 'M') == in_order.size
+    expect path_of(tab, "path.in-order") != path_of(tab, "path.solved")
   }
 }

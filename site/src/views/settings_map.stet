@@ -61,7 +61,8 @@ pub view SettingsMap() {
     </div>
     <div class="findings">
       <p>
-        "This same evening, run under all {trials.total} settings. Each cell has the trips completed by 18:00. Pick one to watch it."
+        "This same evening, run under all {trials.total} settings. Each cell has the trips"
+        " completed by 18:00. Pick one to watch it."
       </p>
       if trials.is_complete {
         <Findings/>
@@ -97,7 +98,8 @@ view Findings() {
     <div class="helps">
       <h3>"Waiting doesn't help this evening"</h3>
       <p>
-        "At every radius it adds under 1% to the trips, if anything. It tends to pay when riders are just a little short."
+        "At every radius it adds under 1% to the trips, if anything."
+        " It tends to pay when riders are just a little short."
       </p>
     </div>
   }
@@ -107,11 +109,14 @@ view Findings() {
     </Finding>
   }
   if sweep.most_trips(trials.done) is some(trial) {
-    <Finding class="best" title="Most trips of all" trial={trial}>
-      "That completes {words.trips_against(trial.completed, experiment.nearest_at_end.passengers.completed)} nearest rider."
-    </Finding>
+    <Finding class="best" title="Most trips of all" trial={trial}>{against_nearest(trial)}</Finding>
   }
   <small>"Differences of ten or so are luck. Try another day to see which ones last."</small>
+}
+
+fn against_nearest(trial: Trial) -> Text {
+  nearest = experiment.nearest_at_end.passengers.completed
+  "That completes {words.trips_against(trial.completed, nearest)} nearest rider."
 }
 
 fn against_no_wait(trial: Trial) -> Text {

@@ -1,5 +1,5 @@
 import test_tabs { BrowserTab, css }
-import ../page { open_at, pooled, run_of, text_of, usual }
+import ../page { open_at, path_of, pooled, run_of, text_of, usual }
 import ../report/samples { small_run }
 import ../world/city { City }
 
@@ -40,4 +40,23 @@ test "a click on one map follows that passenger on both, until the requests chan
   expect tab.count(css(".spotlight")) == 2
   tab.click("Another day")
   expect tab.count(css(".spotlight")) == 0 and tab.count(css(".story")) == 0
+}
+
+test "the spotlight rings the passenger and flags their destination, until the weather changes"
+    with test_tabs {
+  tab = open_at(0)
+  tab.click("Every passenger")
+  tab.click("Follow passenger 7")
+  asked = run_of(usual, :nearest_rider).evening.requests[6]
+  (origin, destination) = (streets.position(asked.origin), streets.position(asked.destination))
+  expect number_in(tab, ".nearest .origin", "cx").to_fixed(1) == origin.x.to_fixed(1)
+  expect number_in(tab, ".nearest .origin", "cy").to_fixed(1) == origin.y.to_fixed(1)
+  expect path_of(tab, ".nearest .flag").starts_with("M{destination.x.floor().to_fixed(0)}.")
+  expect path_of(tab, ".nearest .route").ends_with(shapes.line([origin]).replace("M", "L"))
+  tab.click("Shower")
+  expect tab.count(css(".spotlight")) == 0
+}
+
+fn number_in(tab: BrowserTab, selector: Str, attribute: Str) -> F64 {
+  tab.attribute(css(selector), attribute)?.to_float() else panic("it isn't a number")
 }
