@@ -39,12 +39,12 @@ pub fn most_trips(trials: [Trial]) -> Trial? {
   trials.max_by(trial => trial.completed)
 }
 
-// On one evening, a gain of under 1% comes and goes with the luck of who asks where.
+// On one evening, a gain of under 2% comes and goes with the luck of who asks where.
 pub fn best_wait(trials: [Trial]) -> Trial? {
   trials
     .filter(
       trial => trial.gain_from_waiting() > 0
-        and trial.gain_from_waiting() * 100 >= trial.without_waiting
+        and trial.gain_from_waiting() * 50 >= trial.without_waiting
     )
     .max_by(trial => trial.gain_from_waiting())
 }

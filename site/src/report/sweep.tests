@@ -10,8 +10,8 @@ test "the most trips and the greatest gain from waiting needn't be the same sett
   expect best_wait(trials) == trials[1] and worst_wait(trials) == trials[3]
 }
 
-test "a gain of under one percent isn't reported" {
-  expect best_wait([trial(5, 1009, 1000)]) is none
-  expect best_wait([trial(5, 1010, 1000)]) is not none
+test "a gain of under two percent isn't reported" {
+  expect best_wait([trial(5, 1019, 1000)]) is none
+  expect best_wait([trial(5, 1020, 1000)]) is not none
   expect best_wait([trial(5, 0, 0)]) is none and worst_wait([trial(1, 7, 7)]) is none
 }

@@ -98,7 +98,7 @@ view Findings() {
     <div class="helps">
       <h3>"Waiting doesn't help this evening"</h3>
       <p>
-        "At every radius it adds under 1% to the trips, if anything."
+        "At every radius it adds under 2% to the trips, if anything."
         " It tends to pay when riders are just a little short."
       </p>
     </div>
@@ -111,7 +111,7 @@ view Findings() {
   if sweep.most_trips(trials.done) is some(trial) {
     <Finding class="best" title="Most trips of all" trial={trial}>{against_nearest(trial)}</Finding>
   }
-  <small>"Differences of ten or so are luck. Try another day to see which ones last."</small>
+  <small>"Differences of ten or twenty can be luck. Try another day to see which ones last."</small>
 }
 
 fn against_nearest(trial: Trial) -> Text {
