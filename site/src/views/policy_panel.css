@@ -32,7 +32,7 @@ dt, dd {
 }
 dt + dd {
   color: var(--tone, var(--foreground));
-  font-size: 1.6rem;
+  font-size: clamp(1.35rem, 4.5cqw, 1.6rem);
   font-weight: 650;
   font-variant-numeric: tabular-nums;
 }

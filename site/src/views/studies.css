@@ -6,5 +6,11 @@
 
 @media (max-width: 700px) {
   .studies :global([role="tablist"]) { gap: 0.75rem; }
-  .studies :global([role="tab"]) { flex: 1; height: auto; font-size: 0.9rem; white-space: normal; }
+  .studies :global([role="tab"]) {
+    flex: 1;
+    height: auto;
+    padding-block: 0.4rem;
+    font-size: 0.9rem;
+    white-space: normal;
+  }
 }
