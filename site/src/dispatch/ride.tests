@@ -33,6 +33,15 @@ test "a downpour slows a rider to 6 meters a second" {
   expect made.pickup_seconds == made.pickup_meters.ceil_div(6)
 }
 
+test "each leg is ridden at the speed of when it begins, as the rain comes and as it goes" {
+  // The monsoon builds from 600 to 780 and eases from 2700 to 3000, and these pickups span that.
+  (now, approach_speed, trip_speed) = each((600, 480, 312), (2700, 312, 480))
+  made = sent(City(), :monsoon, now, 600)
+  trip = made.trip else panic("it was cancelled")
+  expect trip.departs == now + (made.pickup_meters * 60).ceil_div(approach_speed)
+  expect trip.arrives == trip.departs + (trip.meters * 60).ceil_div(trip_speed)
+}
+
 test "a rider who arrives at the last second gets the trip, and one a second later doesn't" {
   city = City()
   needed = sent(city, :dry, 0, 600).pickup_seconds
