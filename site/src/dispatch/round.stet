@@ -1,11 +1,11 @@
 // One round of matching: call the roll, make a plan, and send the riders off.
-import ../matching/pool { Plan, Pool, match_count, shares_no_rider }
+import ../matching/pool { Plan, Pool, match_count, seconds_for, total_seconds }
 import ../world/city { City }
 import ../world/evening { Evening }
-import ./ledger { Ledger }
+import ./ledger { Ledger, Match }
 import ./policy { Policy }
-import ./ride
-import ./roll_call { RollCall, are_ascending }
+import ./ride { is_faithful }
+import ./roll_call { RollCall }
 
 // An hour's pools would take a lot of memory, so they're only kept for the proofs.
 pub data Round { roll: RollCall, plan: Plan, pool: ProofOnly<Pool> }
@@ -15,52 +15,97 @@ pub spec fn Round.follows(self, city: City, evening: Evening, policy: Policy) ->
     and policy.is_followed(@pool, @plan)
 }
 
+// The match is the one that the plan has in this row. It starts where the roll found its rider, and
+// takes the pickup time that the pool counted.
+pub spec fn Round.has_planned(self, row: Int, made: Match) -> Bool {
+  some(some(column)) = @plan.get(row) else return false
+  passenger = @roll.passengers.get(row) else return false
+  rider = @roll.riders.get(column) else return false
+  made.request == passenger.id
+    and made.rider == rider.id
+    and made.made_at() == @roll.at
+    and made.approach.from == rider.corner
+    and made.pickup_seconds == seconds_for(@pool, row, some(column))
+}
+
+// These are each of the plan's matches, and no others.
+pub spec fn Round.has_sent(self, sent: [Match]) -> Bool {
+  sent.size == match_count(@plan)
+    and sent.sum(made => made.pickup_seconds) == total_seconds(@pool, @plan)
+    and every row, choice in @plan {
+      choice is none or any made in sent { @has_planned(row, made) }
+    }
+    and every made in sent {
+      any row in 0..@plan.size { @has_planned(row, made) }
+    }
+}
+
 pub fn hold(city: City, evening: Evening, policy: Policy, edit ledger: Ledger, now: Int) -> Round {
+  proved require every made in ledger.matches { made.made_at() <= now }
   claim result.roll.at == now and result.roll.is_complete(evening, old ledger)
   claim result.follows(city, evening, policy)
-  claim is_booked(old ledger, ledger, result.roll, result.plan)
+  claim is_booked(city, evening, old ledger, ledger, result)
 
   roll = RollCall(evening, ledger, now)
   pool = roll.pool(city, evening, policy.settings().radius)
-  plan = policy.plan(pool)
-  book(city, evening, edit ledger, roll, plan)
-  Round { roll, plan, pool: proof_only(pool) }
+  held = Round { roll, plan: policy.plan(pool), pool: proof_only(pool) }
+  book(city, evening, proof_only(policy), edit ledger, held)
+  held
 }
 
-// The ledger has gained each of the plan's matches, and no others.
-spec fn is_booked(before: Ledger, after: Ledger, roll: RollCall, plan: [Size?]) -> Bool {
-  after.matches.size == before.matches.size + match_count(plan)
+// The ledger has gained the rides that the round sent, and nothing else about it has changed.
+spec fn is_booked(
+  city: City,
+  evening: Evening,
+  before: Ledger,
+  after: Ledger,
+  held: Round,
+) -> Bool {
+  after.starts == before.starts
+    and after.match_of.size == before.match_of.size
     and before.matches.is_prefix_of(after.matches)
-    and plan.size <= roll.passengers.size
-    and every row, choice in plan {
-      if choice is some(column) {
-        column < roll.riders.size and any position in before.matches.size..after.matches.size {
-          after.matches[position].request == roll.passengers[row].id
-            and after.matches[position].rider == roll.riders[column].id
-            and after.matches[position].made_at() == roll.at
-        }
+    and held.has_sent(after.matches[before.matches.size..])
+    and every made in after.matches[before.matches.size..] { is_faithful(city, evening, made) }
+}
+
+fn book(city: City, evening: Evening, policy: ProofOnly<Policy>, edit ledger: Ledger, held: Round) {
+  proved require held.roll.is_complete(evening, ledger) and held.follows(city, evening, policy)
+  proved require every made in ledger.matches { made.made_at() <= held.roll.at }
+  claim is_booked(city, evening, old ledger, ledger, held)
+
+  Round { roll, plan, .. } = held
+  spec var sent = List<Match>()
+  for row, choice in plan {
+    invariant ledger.matches == old ledger.matches + sent
+    invariant ledger.starts == old ledger.starts
+      and ledger.match_of.size == old ledger.match_of.size
+    invariant every made in ledger.matches { made.made_at() <= roll.at }
+    invariant every later in row..plan.size { ledger.is_unmatched(roll.passengers[later].id) }
+    invariant every later in row..plan.size {
+      if plan[later] is some(column) {
+        ledger.riders[roll.riders[column].id] == old ledger.riders[roll.riders[column].id]
       }
     }
-}
 
-fn book(city: City, evening: Evening, edit ledger: Ledger, roll: RollCall, plan: [Size?]) {
-  proved require are_ascending(roll.passengers) and are_ascending(roll.riders)
-  proved require every passenger in roll.passengers { ledger.is_unmatched(passenger.id) }
-  proved require every rider in roll.riders { ledger.is_free(rider.id, roll.at) }
-  proved require plan.size == roll.passengers.size and shares_no_rider(plan)
-  claim is_booked(old ledger, ledger, roll, plan)
-
-  for row, choice in plan {
-    invariant every later in row..plan.size {
-      ledger.is_unmatched(roll.passengers[later].id)
-        and (if plan[later] is some(column) and column < roll.riders.size {
-          ledger.is_free(roll.riders[column].id, roll.at)
-        } else {
-          true
-        })
+    invariant sent.size == match_count(plan[..row])
+    invariant sent.sum(made => made.pickup_seconds)
+      == range_list(0, row).sum(passenger => seconds_for(held.pool, passenger, plan[passenger]))
+    invariant every done in 0..row {
+      plan[done] is none or any made in sent { held.has_planned(done, made) }
     }
 
+    invariant every made in sent {
+      any done in 0..row { held.has_planned(done, made) }
+    }
+
+    invariant every made in sent { is_faithful(city, evening, made) }
+
     rider = roll.riders[choice else continue]
-    ledger.add(ride.send(city, evening, rider.id, rider.corner, roll.passengers[row].id, roll.at))
+    made = ride.send(city, evening, rider.id, rider.corner, roll.passengers[row].id, roll.at)
+    prove held.has_planned(row, made)
+    ledger.add(made)
+    spec sent = sent + [made]
   }
+
+  prove ledger.matches[old ledger.matches.size..] == sent
 }
