@@ -15,6 +15,12 @@ pub type Policy = nearest_rider | pooled(Settings)
 
 // The clock ticks in seconds, so matching every second is matching at once.
 pub fn Policy.settings(self) -> Settings {
+  // The claims on a run take its radius and window from here, so this has to be what was chosen.
+  claim if self is :pooled(chosen) { result == chosen }
+  claim if self is :nearest_rider {
+    result.window == 1 and every meters: Meters { meters <= result.radius }
+  }
+
   match self {
     :nearest_rider => Settings { radius: no_limit, window: 1 }
     :pooled(settings) => settings

@@ -7,11 +7,13 @@ import ./policy { Policy }
 import ./ride { is_faithful }
 import ./roll_call { RollCall }
 
-// An hour's pools would take a lot of memory, so they're only kept for the proofs.
-pub data Round { roll: RollCall, plan: Plan, pool: ProofOnly<Pool> }
+// An hour's pools would take a lot of memory, so they're only kept for the proofs. So is the
+// ledger as the round found it.
+pub data Round { roll: RollCall, plan: Plan, pool: ProofOnly<Pool>, before: ProofOnly<Ledger> }
 
 pub spec fn Round.follows(self, city: City, evening: Evening, policy: Policy) -> Bool {
-  @roll.has_pool(city, evening, policy.settings().radius, @pool)
+  @roll.is_complete(evening, @before)
+    and @roll.has_pool(city, evening, policy.settings().radius, @pool)
     and policy.is_followed(@pool, @plan)
 }
 
@@ -42,19 +44,19 @@ pub spec fn Round.has_sent(self, sent: [Match]) -> Bool {
 
 pub fn hold(city: City, evening: Evening, policy: Policy, edit ledger: Ledger, now: Int) -> Round {
   proved require every made in ledger.matches { made.made_at() <= now }
-  claim result.roll.at == now and result.roll.is_complete(evening, old ledger)
+  claim result.roll.at == now and result.before == old ledger
   claim result.follows(city, evening, policy)
   claim is_booked(city, evening, old ledger, ledger, result)
 
   roll = RollCall(evening, ledger, now)
   pool = roll.pool(city, evening, policy.settings().radius)
-  held = Round { roll, plan: policy.plan(pool), pool: proof_only(pool) }
+  held = Round { roll, plan: policy.plan(pool), pool: proof_only(pool), before: proof_only(ledger) }
   book(city, evening, proof_only(policy), edit ledger, held)
   held
 }
 
 // The ledger has gained the rides that the round sent, and nothing else about it has changed.
-spec fn is_booked(
+pub spec fn is_booked(
   city: City,
   evening: Evening,
   before: Ledger,
@@ -69,7 +71,7 @@ spec fn is_booked(
 }
 
 fn book(city: City, evening: Evening, policy: ProofOnly<Policy>, edit ledger: Ledger, held: Round) {
-  proved require held.roll.is_complete(evening, ledger) and held.follows(city, evening, policy)
+  proved require held.before == ledger and held.follows(city, evening, policy)
   proved require every made in ledger.matches { made.made_at() <= held.roll.at }
   claim is_booked(city, evening, old ledger, ledger, held)
 

@@ -3,7 +3,7 @@ import ../world/city { City }
 import ./samples { small_run }
 
 test "each passenger's fate under one policy is set beside the other's" {
-  city = City()
+  city = Frozen.of(City())
 
   // Within 700 m, the second passenger has no rider, which leaves one free for the third. That
   // rider takes 75 seconds to cover 596 m.

@@ -29,7 +29,7 @@ pub live pooled_at_end = Tally.at(@comparison.pooled, hour)
 
 pub fn tune(chosen: Settings) {
   if chosen == @settings { return }
-  @comparison = @comparison.retuned(@city, chosen)
+  @comparison = @comparison.retuned(chosen)
   update_address()
 }
 
