@@ -18,6 +18,9 @@ pub var comparison = Comparison(@city, Evening(@city, @scenario), @linked.settin
 // The position of the request whose passenger is picked out on both maps.
 pub var followed: Size? = none
 
+// The maps show the evening that the controls name, which is the one that the heat map runs again.
+tested claim @comparison.pooled.evening == Evening(@city, @scenario)
+
 pub live settings = @comparison.pooled.policy.settings()
 
 pub live nearest_now = Tally.at(@comparison.nearest, playback.now)

@@ -8,6 +8,13 @@ pub var done: List<Trial> = []
 pub const total = radii.size * windows.size
 pub live is_complete = @done.size == total
 
+// The cell of the setting that's being watched always agrees with the figure over its map.
+tested claim every trial in @done {
+  if trial.settings == experiment.settings {
+    trial.completed == experiment.pooled_at_end.passengers.completed
+  }
+}
+
 task try_everything {
   restart on experiment.scenario
 

@@ -1,5 +1,6 @@
-import test_tabs { css, wait }
+import test_tabs { BrowserTab, css, open_tab, wait }
 import ../page { completed_by, open_at, pooled, run_of, text_of, usual }
+import ../world/evening { Scenario }
 
 with test_tabs
 
@@ -54,4 +55,32 @@ test "another evening clears the old cells at once, and a dry one gains nothing 
   tab.click("Dry")
   wait(1s)
   expect tab.count(css(".cell")) == 49 and tab.is_visible("Waiting doesn't help this evening")
+}
+
+// Checks the cell of 1 km and 20 s against both baselines.
+fn expect_cell_of(tab: BrowserTab, scenario: Scenario) {
+  [count, no_wait, nearest] = [pooled(1000, 20), pooled(1000, 1), :nearest_rider].map(
+    policy => completed_by(run_of(scenario, policy), 3600)
+  ) else panic("there are three")
+  expect text_of(tab, ".cell[aria-pressed=true] b") == count.with_commas()
+  tab.click(css(".baseline button", text: "Same radius, no wait"))
+  expect text_of(tab, ".cell[aria-pressed=true] small") == words.signed(count - no_wait)
+  tab.click(css(".baseline button", text: "Nearest rider"))
+  expect text_of(tab, ".cell[aria-pressed=true] small") == words.signed(count - nearest)
+}
+
+test "the cells are of the weather, fleet and day on the maps, from a link or from the controls" {
+  set_time_limit(120s)
+  tab = open_tab("/?weather=shower&riders=100&day=9&radius=1000&pool=20")
+  tab.click("Pause")
+  wait(1s)
+  expect_cell_of(tab, Scenario { storm: :shower, fleet_size: 100, day: 9 })
+
+  tab.type("Fleet", "0")
+  wait(1s)
+  expect_cell_of(tab, Scenario { storm: :shower, fleet_size: 80, day: 9 })
+
+  tab.click("Another day")
+  wait(1s)
+  expect_cell_of(tab, Scenario { storm: :shower, fleet_size: 80, day: 10 })
 }
