@@ -3,7 +3,7 @@ import fields
 import ../dispatch/comparison { Comparison }
 import ../dispatch/run { Run }
 import ../world/weather { hour }
-import ./stage { Stage }
+import ./stage { Stage, is_at }
 
 // A request is `unfinished` if it's still open at 18:00 under either policy.
 pub table ServedBy | label: Str {
@@ -46,6 +46,15 @@ fn fate_of(run: Run, request: Size) -> Fate {
 }
 
 pub fn of_everyone(comparison: Comparison) -> List<Fates> {
+  // Each request has one row, which has that same request's stage under each policy.
+  claim result.size == comparison.pooled.evening.requests.size
+  claim every request, row in result {
+    row.number == request + 1
+      and row.asked_at == comparison.pooled.evening.requests[request].at
+      and is_at(comparison.nearest, request, hour, row.nearest.stage)
+      and is_at(comparison.pooled, request, hour, row.pooled.stage)
+  }
+
   requests = comparison.nearest.evening.requests
   List.filled_by(requests.size, request => {
     (nearest, pooled) = (fate_of(comparison.nearest, request), fate_of(comparison.pooled, request))

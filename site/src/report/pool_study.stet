@@ -1,15 +1,21 @@
 // One pool laid open, beside what taking its requests in order would have done with it.
 import ../dispatch/roll_call { RollCall }
-import ../dispatch/run { Run }
+import ../dispatch/run { Run, made_during }
 import ../matching/nearest
-import ../matching/pool { Plan, Pool, match_count }
+import ../matching/pool { Plan, Pool, match_count, seconds_for, total_seconds }
 import ../world/city { City }
+import ../world/weather { hour }
 
 pub data Outcome { plan: Plan, matches: Int, seconds: Int }
 
 fn Outcome.new(pool: Pool, plan: Plan) -> Outcome {
+  claim result.plan == plan and result.matches == match_count(plan)
+  claim result.seconds == total_seconds(pool, plan)
+
   var seconds = 0
   for passenger, choice in plan {
+    invariant seconds == range_list(0, passenger).sum(done => seconds_for(pool, done, plan[done]))
+
     rider = choice else continue
     seconds += pool.pickups[passenger][rider] else panic("a match is out of reach")
   }
@@ -20,9 +26,30 @@ fn Outcome.new(pool: Pool, plan: Plan) -> Outcome {
 pub data PoolStudy { roll: RollCall, pool: Pool, solved: Outcome, in_order: Outcome }
 
 // The number of the latest pool to have closed.
-pub fn number_at(run: Run, now: Int) -> Int { now / run.policy.settings().window }
+pub fn number_at(run: Run, now: Int) -> Int {
+  claim if 0 <= now <= hour {
+    result < run.rounds.size
+      and run.rounds[result].roll.at <= now
+      and every later in result + 1..run.rounds.size { now < run.rounds[later].roll.at }
+  }
+
+  now / run.policy.settings().window
+}
+
+spec fn PoolStudy.is_of(self, run: Run, number: Int) -> Bool {
+  held = run.rounds.get(number) else return false
+  sent = made_during(run.ledger.matches, held.roll.at)
+  @roll == held.roll
+    and @pool == held.pool
+    and @solved.plan == held.plan
+    and @solved.matches == sent.size
+    and @solved.seconds == sent.sum(made => made.pickup_seconds)
+}
 
 pub fn PoolStudy.new(city: City, run: Run, number: Int) -> PoolStudy {
+  // The table is worked out again, since a run doesn't keep it, but it's the one that was solved.
+  claim if identical(city, run.city) { result.is_of(run, number) }
+
   round = run.rounds[number]
   pool = round.roll.pool(city, run.evening, run.policy.settings().radius)
   PoolStudy {

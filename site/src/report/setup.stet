@@ -12,6 +12,9 @@ pub const usual = Setup {
 }
 
 pub fn Setup.read(query: fn(Str) -> Text?) -> Setup {
+  claim radii.has(result.settings.radius) and windows.has(result.settings.window)
+  claim fleet_sizes.has(result.scenario.fleet_size)
+
   storm = Storm.from_name(query("weather") else "") else usual.scenario.storm
   day = Day.of(number(query("day"))) else usual.scenario.day
   (riders, meters, seconds) =

@@ -57,11 +57,17 @@ pub fn Evening.of(
   take requests: List<Request>,
   take starts: List<Corner>,
 ) -> Evening {
+  claim result.storm == storm and result.starts == old starts
+  claim is_permutation(result.requests, old requests)
+
   requests.sort_by(request => request.at)
   Evening { storm, requests, starts }
 }
 
 pub fn Evening.new(city: City, scenario: Scenario) -> Evening {
+  claim result.storm == scenario.storm and result.starts.size == scenario.fleet_size
+  claim is_permutation(result.requests, draw_requests(city, scenario.storm, scenario.day))
+
   // Riders and requests have separate streams, so a larger fleet faces the same requests.
   var for_riders = random.stream(scenario.day, 0), starts = List<Corner>()
   for _ in 0..scenario.fleet_size { starts.push(draw_place(edit for_riders)) }
