@@ -1,6 +1,8 @@
+import random
 import ../world/evening { Request, Scenario }
 import ../world/streets { Corner, corner_at }
 import ../world/weather { Storm }
+import ./ledger { Leg, Match }
 import ./policy { Settings, no_limit }
 
 // These are all on one avenue, where a block is about 200 meters.
@@ -83,6 +85,30 @@ fn best_by_flow(edges: [(Int, Int, Int)], passengers: Int, riders: Int) -> (Int,
   }
 }
 
+fn audit_leg(city: City, storm: Storm, leg: Leg) {
+  expect leg.meters == city.meters(leg.from, leg.to)
+  expect leg.arrives - leg.departs == (leg.meters * 60).ceil_div(storm.speed(leg.departs))
+}
+
+fn audit_ride(city: City, evening: Evening, sent: Match) {
+  (request, approach) = (evening.requests[sent.request], sent.approach)
+  audit_leg(city, evening.storm, approach)
+  if sent.trip is some(trip) {
+    audit_leg(city, evening.storm, trip)
+    expect (approach.to, trip.from, trip.to)
+      == (request.origin, request.origin, request.destination)
+    expect trip.departs == approach.departs + sent.pickup_seconds <= request.pickup_by
+    return
+  }
+
+  // The rider stops at the first corner of their route that they hadn't passed at the cancellation.
+  expect approach.departs + sent.pickup_seconds > request.pickup_by
+  covered = (request.pickup_by - approach.departs) * evening.storm.speed(approach.departs)
+  ahead = city.route(approach.from, request.origin)
+    .filter(corner => city.meters(approach.from, corner) * 60 >= covered)
+  expect ahead.first() == approach.to
+}
+
 // Goes through the hour a second at a time, knowing only the requests and the ledger's matches.
 fn audit(city: City, run: Run) {
   (evening, settings) = (run.evening, run.policy.settings())
@@ -120,6 +146,7 @@ fn audit(city: City, run: Run) {
       expect request.at <= now < request.match_by and sent.approach.from == corners[sent.rider]
       expect sent.pickup_meters == city.meters(corners[sent.rider], request.origin)
       expect sent.pickup_meters <= settings.radius
+      audit_ride(city, evening, sent)
       (corners[sent.rider], free_at[sent.rider]) = (sent.last_leg().to, sent.ends_at())
       is_matched[sent.request] = true
     }
@@ -132,4 +159,35 @@ test "every round of a real evening stands up to an independent audit" {
   policy = each(Policy.nearest_rider, pooled(700, 5), pooled(2000, 20), pooled(no_limit, 60))
   city = City()
   audit(city, Run(city, Evening(city, Scenario { storm, fleet_size: 160, day: 3 }), policy))
+}
+
+// A few people on a few corners, so that there are ties, pickups and trips of no length, and riders
+// who come free just as a pool closes. They ask in no order, around one end of the hour or the
+// start of the rain.
+fn odd_evening(seed: Int) -> Evening {
+  var rng = random.new(seed), requests = List<Request>(), starts = List<Corner>()
+  around = [0, 600, 3600][rng.below(3)]
+  for _ in 0..rng.below(12) {
+    at = around + 5 * rng.between(-8, 20)
+    match_by = at + [1, 5, 30, 75][rng.below(4)]
+    requests.push(Request {
+      at,
+      origin: on_avenue(rng.below(4)),
+      destination: on_avenue(rng.below(4)),
+      match_by,
+      pickup_by: match_by + [1, 20, 600][rng.below(3)],
+    })
+  }
+
+  for _ in 0..rng.below(5) { starts.push(on_avenue(rng.below(4))) }
+
+  Evening.of(Storm.all[rng.below(Storm.all.size)], requests, starts)
+}
+
+test "small and odd evenings stand up to the same audit" (seed: Int) {
+  set_time_limit(120s)
+  (city, evening) = (City(), odd_evening(seed))
+  for policy in [Policy.nearest_rider, pooled(0, 1), pooled(400, 5), pooled(no_limit, 7)] {
+    audit(city, Run(city, evening, policy))
+  }
 }

@@ -24,6 +24,26 @@ test "no street gives a shortcut, and distances are the same both ways" {
   }
 }
 
+// Only the shortest distances can meet this. There's just one city, so it's all of them.
+test "from any corner to any other, the distance is that of the best street in" {
+  city = City()
+  var ways_in = List.filled(corner_count, List<(Corner, Int)>())
+  for street in streets.all() {
+    meters = streets.position(street.from).distance_to(streets.position(street.to))
+    whole = meters.floor().to_int() else panic("a street has no length")
+    expect whole > 0
+    ways_in[street.to].push((street.from, whole))
+    ways_in[street.from].push((street.to, whole))
+  }
+
+  for start in 0..corner_count {
+    for end, ways in ways_in {
+      least = ways.map(((from, meters)) => city.meters(start, from) + meters).min()
+      expect (if end == start { some(0) } else { least }) == city.meters(start, end)
+    }
+  }
+}
+
 test "a route keeps to the streets, and is as long as its distance says" {
   city = City()
   joined = Set.of(streets.all().map(street => (Int(street.from), Int(street.to))))
