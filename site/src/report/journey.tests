@@ -19,3 +19,13 @@ test "a click picks a passenger or their rider, and only while they're on the ma
   expect pick(city, run, 40.0, city.position(corner_at(20, 18))) is none
   expect pick(city, run, 100.0, city.position(corner_at(14, 7))) is none
 }
+
+test "a click has to be within 250 meters, and a passenger who's riding is where their rider is" {
+  city = City()
+  run = small_run(city)
+  waiting = city.position(corner_at(3, 7))
+  expect pick(city, run, 40.0, Point { ..waiting, y: waiting.y + 249.0 }) == 2
+  expect pick(city, run, 40.0, Point { ..waiting, y: waiting.y + 251.0 }) is none
+  expect pick(city, run, 170.0, city.position(corner_at(8, 12))) == 0
+  expect pick(city, run, 170.0, city.position(corner_at(8, 7))) is none
+}

@@ -23,6 +23,29 @@ test "a rider is tied to their passenger until that passenger cancels" {
     == [(1, city.position(corner_at(14, 7))), (2, city.position(corner_at(3, 7)))]
 }
 
+test "a passenger waits where they asked, and a cancellation's mark fades over the next minute" {
+  city = City()
+  run = small_run(city)
+  expect Scene.at(city, run, 59.0).waiting == [city.position(corner_at(3, 7))]
+
+  // One gives up at second 60, and the other cancels at 80.
+  expect Scene.at(city, run, 110.0).cancellations.map(mark => mark.freshness.to_fixed(2))
+    == ["0.50", "0.17"]
+  expect Scene.at(city, run, 120.0).cancellations.map(mark => mark.request) == [1]
+  expect Scene.at(city, run, 140.0).cancellations == []
+}
+
+test "a rider faces the next corner of their route, and moves between whole seconds" {
+  city = City()
+  run = small_run(city)
+  expect Scene.at(city, run, 10.5).driving_empty[0].next == city.position(corner_at(7, 7))
+
+  // The trip begins at second 56, and half a second is 4 meters.
+  carrying = Scene.at(city, run, 56.5).carrying[0]
+  expect carrying.next == city.position(corner_at(8, 8))
+  expect carrying.at.distance_to(city.position(corner_at(8, 7))).to_fixed(1) == "4.0"
+}
+
 test "no rider ever jumps" {
   city = City()
   run = small_run(city)

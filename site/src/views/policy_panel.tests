@@ -4,6 +4,8 @@ import ../page {
   canceled_by, completed_by, gave_up_by, is_carrying, is_driving_empty, open_at, path_of, pooled,
   run_of, text_of, usual,
 }
+import ./shapes
+import ../world/streets
 
 with test_tabs
 
@@ -45,11 +47,18 @@ test "each side's figures, map and bar are those of its own policy" {
   expect marks(tab, "{side} .traffic .driving-empty") == driving_empty
   expect marks(tab, "{side} .traffic .free") == 160 - carrying - driving_empty
   expect marks(tab, "{side} .traffic .waiting") == requested - made.size - gave_up_by(run, now)
-  fetching = made.count(sent => {
+  fetching = made.filter(sent => {
     is_driving_empty(sent, now) and now < run.evening.requests[sent.request].pickup_by
   })
 
-  expect marks(tab, "{side} .traffic .tethers") == fetching
+  expect marks(tab, "{side} .traffic .tethers") == fetching.size
+  expect path_of(tab, "{side} .traffic .fetched") == shapes.dots(
+    fetching
+      .sorted_by(sent => sent.rider)
+      .map(sent => streets.position(run.evening.requests[sent.request].origin))
+  )
+  expect tab.count(css("{side} .traffic .canceled"))
+    == canceled + gave_up_by(run, now) - canceled_by(run, now - 60) - gave_up_by(run, now - 60)
   expect (tab.attribute(css("{side} .bar .carrying"), "style") else "").contains(
     " {F64(carrying) / 1.6}%"
   )

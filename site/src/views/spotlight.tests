@@ -20,8 +20,12 @@ test "the story tells each stage of each passenger's evening" {
 fn click_first_passenger(tab: BrowserTab) {
   first = run_of(usual, pooled(2000, 10)).evening.requests[0]
   tab.type("Time", "{first.at}")
-  (at, box) = (streets.position(first.origin), tab.bounding_box(css(".pooled .layers")))
-  tab.point_at(css(".pooled .layers"), at.x / width * box.width, at.y / height * box.height)
+  click_map(tab, ".pooled", first.origin)
+}
+
+fn click_map(tab: BrowserTab, side: Str, corner: Int) {
+  (at, box) = (streets.position(corner), tab.bounding_box(css("{side} .layers")))
+  tab.point_at(css("{side} .layers"), at.x / width * box.width, at.y / height * box.height)
   tab.pointer_down()
   tab.pointer_up()
 }
@@ -40,6 +44,26 @@ test "a click on one map follows that passenger on both, until the requests chan
   expect tab.count(css(".spotlight")) == 2
   tab.click("Another day")
   expect tab.count(css(".spotlight")) == 0 and tab.count(css(".story")) == 0
+}
+
+test "a click picks from the map that was clicked" with test_tabs {
+  set_time_limit(120s)
+  (nearest, ours) = (run_of(usual, :nearest_rider), run_of(usual, pooled(2000, 10)))
+
+  // Pooling has already taken this passenger home, while their nearest rider is still on the way.
+  // They're in the west, since the zoom buttons cover the map's southeast corner.
+  slow = nearest.ledger.matches.first_where(made => {
+    streets.position(ours.evening.requests[made.request].origin).x < width / 2.0
+      and ours.ledger.match_for(made.request) is some(quick)
+      and quick.ends_at()
+        < min(made.approach.arrives, ours.evening.requests[made.request].pickup_by)
+  }) else panic("nobody")
+
+  asked = nearest.evening.requests[slow.request]
+  tab = open_at(min(slow.approach.arrives, asked.pickup_by) - 1)
+  tab.resize(1440, 900)
+  click_map(tab, ".nearest", asked.origin)
+  expect text_of(tab, ".pooled .story p").starts_with("Passenger #{slow.request + 1} arrived at ")
 }
 
 test "the spotlight rings the passenger and flags their destination, until the weather changes"
