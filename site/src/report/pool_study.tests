@@ -1,20 +1,25 @@
-import ../dispatch/policy { Settings }
+import ../dispatch/policy { Policy, Settings }
 import ../world/evening { Evening, Request }
 import ../world/streets { corner_at }
 
-// Two passengers ask in the second pool. Both are nearest to the rider at column 8, but only the
-// first is within a kilometer of the one at column 2. A third is out of everyone's reach.
-fn contested(city: City, radius: Int) -> Run {
-  requests = [6, 9, 25].map(column => Request {
+fn asking(column: Int) -> Request {
+  Request {
     at: 12,
     origin: corner_at(column, 7),
     destination: corner_at(8, 12),
     match_by: 25,
     pickup_by: 600,
-  })
+  }
+}
 
+fn pooled(radius: Int) -> Policy { :pooled(Settings { radius, window: 10 }) }
+
+// Two passengers ask in the second pool. Both are nearest to the rider at column 8, but only the
+// first is within a kilometer of the one at column 2. A third is out of everyone's reach.
+fn contested(city: City, radius: Int) -> Run {
+  requests = [6, 9, 25].map(asking)
   evening = Evening.of(:dry, requests, [corner_at(2, 7), corner_at(0, 19), corner_at(8, 7)])
-  Run(city, evening, :pooled(Settings { radius, window: 10 }))
+  Run(city, evening, pooled(radius))
 }
 
 fn seconds(city: City, from: Int, to: Int) -> Int {
@@ -35,4 +40,22 @@ test "only the contested pool is a win, and there's none when nobody is in reach
   city = City()
   expect wins(city, contested(city, 1000)) == [20]
   expect wins(city, contested(city, 100)) == []
+}
+
+test "a pool with as many matches is a win if solving saves a minute, and not if it saves less" {
+  city = City()
+
+  // The lone rider is at column 8, and the second to ask is right there.
+  (column, won) = each((6, false), (5, true))
+  requests = [column, 8].map(origin => asking(origin))
+  run = Run(city, Evening.of(:dry, requests, [corner_at(8, 7)]), pooled(2000))
+  expect PoolStudy(city, run, 2).seconds_saved() == seconds(city, 8, column)
+  expect (seconds(city, 8, column) >= 60) == won and wins(city, run).has(20) == won
+}
+
+test "the table has a passenger's three nearest riders, and not the fourth" {
+  city = City()
+  starts = [3, 8, 1, 9, 6].map(column => corner_at(column, 7))
+  run = Run(city, Evening.of(:dry, [asking(8)], starts), pooled(2000))
+  expect PoolStudy(city, run, 2).notable_riders() == [1, 3, 4]
 }

@@ -1,5 +1,7 @@
-import test_tabs { css, open_tab }
+import test_tabs { BrowserTab, css, open_tab }
 import ../page { open_at, path_of, pooled, run_of, text_of, usual }
+import ../world/city { City }
+import ../world/streets { Corner }
 
 with test_tabs
 
@@ -32,6 +34,50 @@ test "the pool that's shown has the matches that were really made" {
   }
 }
 
+test "the pool has everyone who was waiting, and each time is under its passenger and by its rider" {
+  tab = open_at(2100)
+  tab.click("Inside a pool")
+  (city, run) = (City(), run_of(usual, pooled(2000, 10)))
+  var corners = copy run.evening.starts, is_free = List.filled(160, true)
+  var is_waiting = run.evening.requests.map(asked => asked.at <= 2100 < asked.match_by)
+  for made in run.ledger.matches.filter(sent => sent.made_at() < 2100) {
+    (corners[made.rider], is_free[made.rider]) = (made.last_leg().to, made.ends_at() <= 2100)
+    is_waiting[made.request] = false
+  }
+
+  origins = run.evening.requests.map(asked => asked.origin)
+  expect text_of(tab, ".working h3").contains(": {is_waiting.count(it => it)} passengers waiting")
+  expect path_of(tab, ".pool-map .passengers") == dots_at(origins, is_waiting)
+  expect path_of(tab, ".pool-map .riders") == dots_at(corners, is_free)
+
+  // In the downpour, riders do 6 meters a second.
+  var times = List<Text>()
+  for rider in numbered(tab, "tbody th", "Rider ") {
+    for request in numbered(tab, "thead th[scope=col]", "#") {
+      meters = city.meters(corners[rider], origins[request])
+      times.push(if meters <= 2000 { words.minutes(meters.ceil_div(6)) } else { "·" })
+    }
+  }
+
+  expect times.size > 4
+  expect tab.texts(css(".matrix td")).map(cell => cell.replace(" matched", "")) == times
+}
+
+fn dots_at(corners: [Corner], is_shown: [Bool]) -> Text {
+  var points = List<Point>()
+  for id, corner in corners {
+    if is_shown[id] { points.push(streets.position(corner)) }
+  }
+
+  shapes.dots(points)
+}
+
+// The positions of the people whom these headings name, who are numbered from 1.
+fn numbered(tab: BrowserTab, selector: Str, prefix: Str) -> List<Int> {
+  tab.texts(css(".matrix {selector}"))
+    .map(text => (text.strip_prefix(prefix)?.to_int() else panic("no number")) - 1)
+}
+
 test "stepping through pools pauses the clock, and stops at each end of the hour" {
   tab = open_tab("/")
   tab.click("Inside a pool")
@@ -58,8 +104,11 @@ test "a longer window leaves fewer pools, and the inspector moves to one of them
 test "a pool where solving wins has more matches, or a minute less of pickups" {
   tab = open_at(3600)
   tab.click("Inside a pool")
+  var previous = ""
   for _ in 0..5 {
     tab.click("Find one where solving wins")
+    expect text_of(tab, ".clock b") > previous
+    previous = text_of(tab, ".clock b")
     solved = tab.texts(css("td.solved")).map(seconds_in)
     in_order = tab.texts(css("td.in-order")).map(seconds_in)
     expect solved.size > in_order.size
