@@ -48,6 +48,12 @@ test "the address keeps the experiment through a reload" {
   expect text_of(tab, ".verdict") == verdict
 }
 
+test "the address follows a change of evening alone" {
+  tab = open_at(0)
+  tab.click("Shower")
+  expect tab.address().ends_with("?weather=shower&riders=160&day=1&radius=2000&pool=10")
+}
+
 test "a damaged link gives the usual value for each part that makes no sense" {
   tab = open_tab("/?weather=snow&riders=99999999999999999999&day=-4&radius=700&pool=0")
   expect text_of(tab, ".slider b") == "700 m|10 s|160 riders" and tab.is_visible("Day 1")

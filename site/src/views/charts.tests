@@ -34,4 +34,15 @@ test "each line and band is drawn from its own policy and measure" {
   tab.type("Time", "3600")
   expect "{text_of(tab, ".trend-empty_driving span.{side}")} km"
     == "{side} {text_of(tab, ".{side} .empty-driving dt + dd")}"
+  km = text_of(tab, ".trend-empty_driving span.{side}").replace(",", "").cut(' ').1?.to_int()
+  expect has_point(tab, ".trend-empty_driving polyline.{side}", 3600, km else panic("no figure"))
+}
+
+test "a chart's scale reaches the higher of its two lines" {
+  tab = open_at(0)
+  (nearest, ours) = (run_of(usual, :nearest_rider), run_of(usual, pooled(2000, 10)))
+  lost = canceled_by(nearest, 3600) + gave_up_by(nearest, 3600)
+  for (measure, most) in [("completed", completed_by(ours, 3600)), ("cancellations", lost)] {
+    expect tab.texts(css(".trend-{measure} .scale span"))[0] == axis_top(most).with_commas()
+  }
 }

@@ -1,4 +1,4 @@
-import test_tabs { BrowserTab }
+import test_tabs { BrowserTab, css }
 import ../dispatch/policy { Policy, no_limit }
 import ../page { completed_by, open_at, pooled, run_of, text_of, usual }
 
@@ -10,11 +10,13 @@ fn expect_verdict(tab: BrowserTab, scenario: Scenario, policy: Policy, word: Str
   expect text_of(tab, ".verdict")
     == "By 18:00 this completes {(ours - nearest).abs()} {word} trips than nearest rider: "
       + "{ours.with_commas()} against {nearest.with_commas()}."
+  expect tab.count(css(".verdict.behind")) == if word == "fewer" { 1 } else { 0 }
 }
 
 test "the sliders replay the pooled side, and leave the clock and the other side alone" {
   tab = open_at(2400)
   expect_verdict(tab, usual, pooled(2000, 10), "more")
+  expect text_of(tab, ".effect") == "Requests rise 45%, and speeds fall 25%."
   nearest = text_of(tab, ".nearest dd")
 
   tab.type("Pickup radius", "6")

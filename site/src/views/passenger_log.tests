@@ -1,6 +1,6 @@
 import test_tabs { css }
 import ../dispatch/run { Run }
-import ../page { open_at, pooled, run_of, text_of, usual }
+import ../page { is_carrying, open_at, pooled, run_of, text_of, usual }
 
 with test_tabs
 
@@ -12,6 +12,10 @@ fn is_lost(run: Run, request: Size) -> Bool {
   asked = run.evening.requests[request]
   made = run.ledger.match_for(request) else return asked.match_by <= 3600
   made.trip is none and asked.pickup_by <= 3600
+}
+
+fn is_open(run: Run, request: Size) -> Bool {
+  not is_served(run, request) and not is_lost(run, request)
 }
 
 fn only_served_by(run: Run, other: Run) -> List<Int> {
@@ -27,6 +31,10 @@ test "the log says who's served by one policy alone, and a row has both of their
   tab.click("Every passenger")
   expect text_of(tab, ".summary b")
     == "{gained.size} are served only by pooling|{lost.size} only by nearest rider"
+  unfinished = List
+    .filled_by(ours.evening.requests.size, id => is_open(nearest, id) or is_open(ours, id))
+    .count(it => it)
+  expect text_of(tab, ".summary").contains("Another {unfinished} are still waiting or riding")
 
   request =
     gained.first_where(id => id > 500 and nearest.ledger.match_for(id) is none) else panic("nobody")
@@ -42,6 +50,23 @@ test "the log says who's served by one policy alone, and a row has both of their
     words.minutes(made.approach.arrives - asked.at),
     "Only pooled",
   ]
+}
+
+test "a row shows a passenger who canceled in pickup, and one who's still riding at 18:00" {
+  run = run_of(usual, :nearest_rider)
+  late = run.ledger.matches.filter(made => made.request > 500)
+  canceled = late.first_where(made => made.trip is none) else panic("nobody canceled")
+  riding = late.first_where(made => is_carrying(made, 3600)) else panic("nobody is riding")
+  tab = open_at(0)
+  tab.click("Every passenger")
+  for (made, label, until) in [
+    (canceled, "Canceled in pickup", run.evening.requests[canceled.request].pickup_by),
+    (riding, "Riding", riding.approach.arrives),
+  ] {
+    tab.type(css("input[type=search]"), "{made.request + 1}")
+    expect tab.texts(css("tbody tr:first-of-type td"))[2..4]
+      == [label, words.minutes(until - run.evening.requests[made.request].at)]
+  }
 }
 
 test "Follow plays a passenger's evening slowly from when they ask, until it's dismissed" {

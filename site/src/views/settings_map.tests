@@ -43,6 +43,8 @@ test "the findings name the cells that stand out" {
   expect text_of(tab, ".cell[aria-pressed=true] small") == "−{-(gains.min() else 0)}"
   tab.click(css(".best button"))
   expect text_of(tab, ".cell[aria-pressed=true] b") == (counts.max() else 0).with_commas()
+  lead = (counts.max() else 0) - completed_by(run_of(usual, :nearest_rider), 3600)
+  expect text_of(tab, ".best p") == "That completes {lead} more trips than nearest rider."
 }
 
 test "another evening clears the old cells at once, and a dry one gains nothing by waiting" {

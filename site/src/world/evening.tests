@@ -33,3 +33,10 @@ test "every request is within the hour, and for a trip of a usual length" {
     expect 700 <= city.meters(request.origin, request.destination) <= 2400
   }
 }
+
+test "passengers are as patient as How it works says" {
+  requests = Evening(City(), usual).requests
+  for_match = requests.map(request => request.match_by - request.at)
+  expect for_match.min() == 30 and for_match.max() == 75
+  expect requests.all(request => 6 * 60 <= request.pickup_by - request.at <= 13 * 60)
+}

@@ -47,4 +47,5 @@ pub fn Storm.demand(self, at: Int) -> F64 {
 expect Storm.downpour.speed(600) == 480 and Storm.downpour.speed(1800) == 360
 expect Storm.downpour.strength(690) == 50 and Storm.downpour.strength(2850) == 50
 expect Storm.monsoon.strength(3000) == 0 and Storm.dry.strength(1800) == 0
+expect Storm.all.map(storm => storm.speed(1800)) == [480, 408, 360, 312]
 expect Storm.monsoon.demand(1800) == 1.9
