@@ -59,12 +59,9 @@ pub proof fn leaves_nobody_stranded(run: Run, number: Size, request: Size, rider
 
   spec held = run.rounds[number]
   spec sent = made_during(run.ledger.matches, now)
-  prove every made in sent { run.ledger.matches.has(made) and made.made_at() == now }
-  prove every made in held.before.matches { run.ledger.matches.has(made) and made.made_at() < now }
   if asked.at <= now < asked.match_by
       and idle.free_at <= now
       and held.before.is_unmatched(request) {
-    prove is_waiting(run.evening, held.before, request, now) and held.before.is_free(rider, now)
     if held.roll.passengers.find_where(person => person.id == request) is some(row)
         and held.roll.riders.find_where(person => person.id == rider) is some(column)
         and run.city.meters(idle.corner, asked.origin) <= run.policy.settings().radius {

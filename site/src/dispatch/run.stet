@@ -53,23 +53,15 @@ pub fn Run.new(city: City, evening: Evening, policy: Policy) -> Run {
   var ledger = Ledger(evening.starts, evening.requests.size), rounds = List<Round>()
   for number in 0..hour / window + 1 {
     invariant rounds.size == number and is_for(ledger, evening)
-    invariant every earlier, held in rounds {
-      held.roll.at == earlier * window and held.follows(city, evening, policy)
-    }
-
     invariant every held in rounds { held.roll.at < number * window }
     invariant every made in ledger.matches { made.made_at() < number * window }
+
+    // A round's matches are later than all those before, so the earlier rounds stay as recorded.
     invariant every held in rounds { is_recorded(evening, held, ledger.matches) }
-    invariant every made in ledger.matches {
-      is_faithful(city, evening, made) and any held in rounds { held.roll.at == made.made_at() }
-    }
 
     latest = round.hold(city, evening, policy, edit ledger, number * window)
     spec sent = ledger.matches[latest.before.matches.size..]
-    prove ledger.matches == latest.before.matches + sent
-    prove every made in sent { made.made_at() == latest.roll.at }
     proof splits(latest.before.matches, sent, latest.roll.at)
-    prove is_recorded(evening, latest, ledger.matches)
     prove every held in rounds { is_recorded(evening, held, ledger.matches) } by {
       keeps_the_past(latest.before.matches, sent, held.roll.at)
     }
