@@ -29,36 +29,68 @@ costs trips.
 
 ## The rules, and what's proved
 
-**No rider or passenger holds two matches at once.** This is proved of the ledger of matches, which
-the maps and figures are read from. No passenger is matched twice, and a rider's match ends before
-their next is made (dispatch/ledger.stet).
+**No rider or passenger holds two matches at once.** In the ledger of matches, no passenger is
+matched twice, and a rider's match ends before their next is made (dispatch/ledger.stet). The maps
+and figures are read from it. Two passengers who are being fetched or carried never have the same
+rider (report/stage.stet), and no more riders are counted as busy than the fleet has
+(report/tally.stet).
 
 **Each pool makes as many matches as the radius allows, with the least total pickup time among those
-choices.** The solver is proved to give a plan that no other plan beats, for a pool of any size, and
-never to loop forever (matching/optimal.stet). It's also proved that a round's pool has just those
-who are waiting or free, that a pair can be matched just when its street distance is within the
-radius, and that the ledger gains the plan's matches and no others (dispatch/round.stet). Pickup
-times are rounded up to whole seconds. That the street distances are the shortest is only tested.
+choices.** The solver gives a plan that no other plan beats, for a pool of any size, and never loops
+forever (matching/optimal.stet). The rest is proved of every whole run (dispatch/run.stet and
+promises.stet):
 
-**Both policies face exactly the same requests.** The evening is drawn before any dispatching, and
-it's proved that a comparison's two runs are of the same one, with the same rain and starting places
-(dispatch/comparison.stet).
+- A pool closes at every multiple of the chosen wait. It has just those who are waiting or free, given
+  all the earlier matches, and a pair can be matched just when it's within the chosen radius.
+- The run's ledger has each plan's matches, and no others.
+- Each ride starts where its rider's last one ended, or at their 17:00 corner, and its pickup time is
+  the one that the solver counted. Times are rounded up to whole seconds.
+
+These take distances from the city's table. That those are the shortest by street is only tested.
+
+**Both policies face exactly the same requests.** The evening is drawn before any dispatching. A
+comparison's two runs are of the same one, with the same rain, streets and starting places
+(dispatch/comparison.stet). Each count in the heat map is of a run of its scenario's own evening
+(report/sweep.stet). That the page gives the maps and the heat map the same scenario is only tested.
 
 These are proved too:
 
 - Nearest rider only passes over a rider for one at least as near, or one who went to an earlier
   request.
-- A solved pool never leaves a passenger unmatched while a rider in their reach stands idle.
-- Nobody is picked up after the time at which they'd cancel.
+- Under either policy, a round never leaves a passenger waiting while a rider in their reach stands
+  idle. Nobody is matched before they ask, or once they've given up.
+- A passenger is carried, to where they asked, just when their rider arrives by the time at which
+  they'd cancel. Otherwise the rider isn't free until they have canceled. Each leg is ridden at the
+  speed of when it begins (dispatch/ride.stet).
+- At any second, each passenger's stage agrees with the ledger. So do the counts of passengers at
+  each stage and of riders carrying or driving empty, and the total pickup time (report/tally.stet).
+- The passenger log has one row for each request, with its stage under each policy. Given the run's
+  own city, the pool inspector has the table that was solved, and the ledger's totals for it.
+- The heat map's findings pick the most trips, the greatest gain of 2% or more from waiting, and the
+  greatest loss.
+- A link can only choose a radius, a wait and a fleet that the controls offer.
 
-The proofs are about calls that return, so they don't rule out a panic, as from an overflow.
+The proofs stop at plain values, and say nothing of what a view draws. They're about calls that
+return, so they don't rule out a panic, as from an overflow. None of the rules relies on a check at
+run time.
 
 ## What's only tested
 
-- The streets, the routes, the rate of requests, and the timing of each ride.
-- The figures, maps, charts and sentences. Page tests read them back, and compare them with answers
-  worked out from the matches or by hand.
-- Whole evenings, by an audit that checks each pool against a separate min-cost flow solver.
+- The streets and routes. The distance between every pair of corners is checked to be the shortest.
+- The rate of requests, passengers' patience, the speeds in each storm, and the corner where a rider
+  stops after a cancellation.
+- The kilometers, shares and averages, the waits and "Served by" in the log, and where marks go on
+  the maps.
+- The page's state. After each event in a page test, two `tested claim`s check that the maps have the
+  evening that the controls name, and that the chosen cell of the heat map agrees with the pooled
+  side (state/).
+- What's drawn: the figures, maps, charts and sentences. Page tests read them back, and compare them
+  with answers worked out from the matches or by hand.
+
+Beside the proofs, an audit goes through real evenings and generated odd ones. It checks each pool
+against a separate min-cost flow solver, and each ride against the streets.
+
+Nothing checks the line in state/trials.stet that fills the heat map when no worker can be started.
 
 ## The code
 
@@ -68,7 +100,7 @@ It's all in site/src. Only state/, views/ and app.stet have vars or views.
 |-|-|
 | world/ | The streets, the weather and an evening's requests |
 | matching/ | A pool, the two ways to match one, and the proof that the solver's is the best |
-| dispatch/ | The ledger, and an hour's rounds of matching |
+| dispatch/ | The ledger, an hour's rounds of matching, and what any run promises |
 | report/ | What the console shows, as plain values |
 | state/, views/ | The page |
 
