@@ -4,7 +4,6 @@ import ../matching/pool {
   Plan, is_allowed, is_in_reach, match_count, strands_nobody, total_seconds,
 }
 import ./ledger { Match, left_by }
-import ./roll_call { is_waiting }
 import ./run { Run, made_before, made_during }
 
 // Nobody is matched before they ask or once they've given up, or from beyond the radius.

@@ -34,10 +34,13 @@ test "the pool that's shown has the matches that were really made" {
   }
 }
 
-test "the pool has everyone who was waiting, and each time is under its passenger and by its rider" {
+test "the pool has everyone who was waiting, and each time is by its passenger and its rider" {
+  // With the tighter radius, some of them have nobody in reach.
+  (stop, radius) = each(("1", 700), ("4", 2000))
   tab = open_at(2100)
+  tab.type("Pickup radius", stop)
   tab.click("Inside a pool")
-  (city, run) = (City(), run_of(usual, pooled(2000, 10)))
+  (city, run) = (City(), run_of(usual, pooled(radius, 10)))
   var corners = copy run.evening.starts, is_free = List.filled(160, true)
   var is_waiting = run.evening.requests.map(asked => asked.at <= 2100 < asked.match_by)
   for made in run.ledger.matches.filter(sent => sent.made_at() < 2100) {
@@ -55,7 +58,7 @@ test "the pool has everyone who was waiting, and each time is under its passenge
   for rider in numbered(tab, "tbody th", "Rider ") {
     for request in numbered(tab, "thead th[scope=col]", "#") {
       meters = city.meters(corners[rider], origins[request])
-      times.push(if meters <= 2000 { words.minutes(meters.ceil_div(6)) } else { "·" })
+      times.push(if meters <= radius { words.minutes(meters.ceil_div(6)) } else { "·" })
     }
   }
 
