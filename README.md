@@ -81,9 +81,9 @@ run time.
   stops after a cancellation.
 - The kilometers, shares and averages, the waits and "Served by" in the log, and where marks go on
   the maps.
-- The page's state. After each event in a page test, two `tested claim`s check that the maps have the
-  evening that the controls name, and that the chosen cell of the heat map agrees with the pooled
-  side (state/).
+- The page's state. As the page tests run, two `tested claim`s check that the maps have the evening
+  that the controls name, and that the chosen cell of the heat map agrees with the pooled side
+  (state/).
 - What's drawn: the figures, maps, charts and sentences. Page tests read them back, and compare them
   with answers worked out from the matches or by hand.
 

@@ -123,7 +123,12 @@ fn count_fleet(run: Run, now: Int) -> Fleet {
     invariant fleet.size == run.evening.starts.size
     invariant is_counted_among(run.ledger.matches[..position], now, fleet)
 
-    if made.made_at() > now { break }
+    if made.made_at() > now {
+      // The ledger is in order of time, so none of the rest count either.
+      proof ignores_the_future(run.ledger.matches, position, now, fleet)
+      break
+    }
+
     fleet.matches += 1
     fleet.pickup_seconds += made.pickup_seconds
     fleet.empty_meters += meters_covered(made.approach, F64(now))
@@ -137,6 +142,15 @@ fn count_fleet(run: Run, now: Int) -> Fleet {
   }
 
   fleet
+}
+
+proof fn ignores_the_future(matches: [Match], first: Size, now: Int, fleet: Fleet) {
+  require first <= matches.size, is_counted_among(matches[..first], now, fleet)
+  require every later in first..matches.size { matches[later].made_at() > now }
+  claim is_counted_among(matches, now, fleet)
+  decreases matches.size - first
+
+  if first < matches.size { ignores_the_future(matches, first + 1, now, fleet) }
 }
 
 // No rider is counted twice, so the figures never have more busy riders than there are in the
