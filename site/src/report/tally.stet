@@ -144,8 +144,8 @@ fn count_fleet(run: Run, now: Int) -> Fleet {
   fleet
 }
 
-proof fn ignores_the_future(matches: [Match], first: Size, now: Int, fleet: Fleet) {
-  require first <= matches.size, is_counted_among(matches[..first], now, fleet)
+proof fn ignores_the_future(matches: [Match], first: Int, now: Int, fleet: Fleet) {
+  require 0 <= first <= matches.size, is_counted_among(matches[..first], now, fleet)
   require every later in first..matches.size { matches[later].made_at() > now }
   claim is_counted_among(matches, now, fleet)
   decreases matches.size - first
