@@ -1,5 +1,7 @@
+import ../dispatch/policy { Policy, Settings }
 import ../world/streets { corner_at }
-import ./samples { small_run }
+import ../world/weather { Second }
+import ./samples { downpour_run, small_run }
 import ./scene { Scene }
 
 test "a journey's route leads to the passenger, then to their destination, and then ends" {
@@ -40,4 +42,41 @@ test "a click has to be within 250 meters, and a passenger who's riding is where
   expect pick(city, run, 40.0, Point { ..waiting, y: waiting.y + 251.0 }) is none
   expect pick(city, run, 170.0, city.position(corner_at(8, 12))) == 0
   expect pick(city, run, 170.0, city.position(corner_at(8, 7))) is none
+}
+
+// Every mark that's drawn for a passenger or for a busy rider.
+fn marks(drawn: Scene) -> List<Point> {
+  drawn.waiting
+    + drawn.cancellations.map(cross => cross.at)
+    + drawn.driving_empty.filter_map(rider => rider.passenger)
+    + (drawn.driving_empty + drawn.carrying).map(rider => rider.at)
+}
+
+// The passenger's rider is at that point, or they asked there and haven't been picked up.
+fn is_theirs(city: City, run: Run, request: Size, clock: F64, point: Point) -> Bool {
+  asked = run.evening.requests[request]
+  is_at_origin = city.position(asked.origin) == point and F64(asked.at) <= clock
+  made = run.ledger.match_for(request) else return is_at_origin
+  (is_at_origin and (made.trip is none or clock < F64(made.approach.arrives)))
+    or (F64(made.made_at()) <= clock < F64(made.ends_at())
+      and path_ahead(city, run, made, clock)[0] == point)
+}
+
+test "a click right on any mark picks someone whose mark is there" (left: Second, is_pooled: Bool) {
+  set_time_limit(120s)
+  city = City()
+  policy: Policy = if is_pooled {
+    :pooled(Settings { radius: 700, window: 45 })
+  } else {
+    :nearest_rider
+  }
+
+  run = downpour_run(city, policy)
+
+  // Small numbers are drawn most often, and the map is fuller late in the hour.
+  clock = F64(3600 - left) - 0.25
+  for mark in marks(Scene.at(city, run, clock)) {
+    expect pick(city, run, clock, mark) is some(request)
+      and is_theirs(city, run, request, clock, mark)
+  }
 }
