@@ -2,7 +2,7 @@
 import ../dispatch/run { Run }
 import ../world/city { City }
 import ../world/streets { Point }
-import ./scene { path_ahead, whole_second }
+import ./scene { Scene, path_ahead, whole_second }
 import ./stage { Stage }
 
 // `route` starts where their rider is, and is empty unless one is fetching or carrying them.
@@ -27,18 +27,19 @@ pub fn Journey.at(city: City, run: Run, request: Size, clock: F64) -> Journey {
 // A click further than this from any mark, in meters, picks nobody.
 const pick_range = 250.0
 
-// The passenger whose mark, or whose rider's, is nearest to a point on the map.
+// The passenger whose mark, or whose rider's, is nearest to a point on the map. It goes by the
+// scene that's drawn. On a corner that has several marks, someone who's still there comes before a
+// cross.
 pub fn pick(city: City, run: Run, clock: F64, point: Point) -> Size? {
-  var nearest: Size? = none, least = pick_range
-  for request in 0..run.evening.requests.size {
-    journey = Journey.at(city, run, request, clock)
-    distance = match journey.stage {
-      :waiting => point.distance_to(journey.origin)
-      :rider_coming => min(point.distance_to(journey.origin), point.distance_to(journey.route[0]))
-      :riding => point.distance_to(journey.route[0])
-      else => continue
-    }
+  drawn = Scene.at(city, run, clock)
+  marks = drawn.waiting.map(waiting => (waiting.request, waiting.at))
+    + drawn.driving_empty.filter_map(rider => (rider.request, try rider.passenger))
+    + (drawn.driving_empty + drawn.carrying).map(rider => (rider.request, rider.at))
+    + drawn.cancellations.map(cross => (cross.request, cross.at))
 
+  var nearest: Size? = none, least = pick_range
+  for (request, at) in marks {
+    distance = point.distance_to(at)
     if distance < least { (nearest, least) = (some(request), distance) }
   }
 

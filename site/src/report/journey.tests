@@ -2,7 +2,6 @@ import ../dispatch/policy { Policy, Settings }
 import ../world/streets { corner_at }
 import ../world/weather { Second }
 import ./samples { downpour_run, small_run }
-import ./scene { Scene }
 
 test "a journey's route leads to the passenger, then to their destination, and then ends" {
   city = City()
@@ -46,7 +45,7 @@ test "a click has to be within 250 meters, and a passenger who's riding is where
 
 // Every mark that's drawn for a passenger or for a busy rider.
 fn marks(drawn: Scene) -> List<Point> {
-  drawn.waiting
+  drawn.waiting.map(waiting => waiting.at)
     + drawn.cancellations.map(cross => cross.at)
     + drawn.driving_empty.filter_map(rider => rider.passenger)
     + (drawn.driving_empty + drawn.carrying).map(rider => rider.at)

@@ -8,8 +8,11 @@ import ./stage { meters_covered }
 // A cancellation is marked for this many seconds.
 const mark_lasts = 60.0
 
-// `next` is the corner that they're heading for, and `passenger` is whoever they're fetching.
-pub data Moving { at: Point, next: Point, passenger: Point? = none }
+// A rider who was sent for `request`. `next` is the corner that they're heading for, and
+// `passenger` is where the person whom they're fetching stands.
+pub data Moving { request: Size, at: Point, next: Point, passenger: Point? = none }
+
+pub data Waiting { request: Size, at: Point }
 
 // `freshness` falls from 1 to 0 as the mark ages.
 pub data Cancellation { key request: Size, at: Point, freshness: F64 }
@@ -18,7 +21,7 @@ pub data Scene {
   free: List<Point> = [],
   driving_empty: List<Moving> = [],
   carrying: List<Moving> = [],
-  waiting: List<Point> = [],
+  waiting: List<Waiting> = [],
   cancellations: List<Cancellation> = [],
 }
 
@@ -56,6 +59,7 @@ fn moving(city: City, run: Run, made: Match, clock: F64) -> Moving {
   path = path_ahead(city, run, made, clock)
   is_fetching = stage.of_passenger(run, made.request, whole_second(clock)) == :rider_coming
   Moving {
+    request: made.request,
     at: path[0],
     next: path.get(1) else path[0],
     passenger: if is_fetching {
@@ -85,7 +89,7 @@ fn Scene.add_passengers(edit self, city: City, run: Run, clock: F64) {
       :canceled => asked.pickup_by
       :riding | :completed | :rider_coming => continue
       :waiting => {
-        @waiting.push(city.position(asked.origin))
+        @waiting.push(Waiting { request, at: city.position(asked.origin) })
         continue
       }
     }

@@ -26,7 +26,8 @@ test "a rider is tied to their passenger until that passenger cancels" {
 test "a passenger waits where they asked, and a cancellation's mark fades over the next minute" {
   city = City()
   run = small_run(city)
-  expect Scene.at(city, run, 59.0).waiting == [city.position(corner_at(3, 7))]
+  expect Scene.at(city, run, 59.0).waiting
+    == [Waiting { request: 2, at: city.position(corner_at(3, 7)) }]
 
   // One gives up at second 60, and the other cancels at 80.
   expect Scene.at(city, run, 110.0).cancellations.map(mark => mark.freshness.to_fixed(2))

@@ -36,7 +36,7 @@ pub view LiveMap(run: Frozen<Run>, title: Str) {
           <path class="free" d={shapes.dots(@scene.free)}/>
           <path class="carrying" d={shapes.arrowheads(@scene.carrying)}/>
           <path class="driving-empty" d={shapes.arrowheads(@scene.driving_empty)}/>
-          <path class="waiting" d={shapes.dots(@scene.waiting)}/>
+          <path class="waiting" d={shapes.dots(@scene.waiting.map(waiting => waiting.at))}/>
           for mark in @scene.cancellations {
             <path class="canceled" d={shapes.cross(mark.at)} opacity={mark.freshness.to_fixed(2)}/>
           }

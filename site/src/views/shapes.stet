@@ -34,11 +34,17 @@ pub fn tethers(riders: [Moving]) -> Text {
 
 expect line([Point { x: 1.0, y: 2.0 }, Point { x: 30.0, y: 4.0 }]) == "M1 2L30 4"
 
-expect arrowhead(Moving { at: Point { x: 100.0, y: 0.0 }, next: Point { x: 200.0, y: 0.0 } })
-  .starts_with("M162 0L")
+expect arrowhead(Moving {
+  request: 0,
+  at: Point { x: 100.0, y: 0.0 },
+  next: Point { x: 200.0, y: 0.0 },
+}).starts_with("M162 0L")
 
 test "a tether joins a rider to their passenger, and there's none once they've canceled" {
   (at, next) = (Point { x: 1.0, y: 2.0 }, Point { x: 3.0, y: 4.0 })
-  riders = [Moving { at, next }, Moving { at, next, passenger: Point { x: 50.0, y: 60.0 } }]
+  riders = [
+    Moving { request: 0, at, next },
+    Moving { request: 1, at, next, passenger: Point { x: 50.0, y: 60.0 } },
+  ]
   expect tethers(riders) == "M1 2L50 60"
 }
