@@ -1,4 +1,4 @@
-import test_tabs { BrowserTab, css }
+import test_tabs { BrowserTab, css, wait }
 import ../page { open_at, path_of, pooled, run_of, text_of, usual }
 import ../report/samples { small_run }
 import ../world/city { City }
@@ -83,4 +83,24 @@ test "the spotlight rings the passenger and flags their destination, until the w
 
 fn number_in(tab: BrowserTab, selector: Str, attribute: Str) -> F64 {
   tab.attribute(css(selector), attribute)?.to_float() else panic("it isn't a number")
+}
+
+// Passenger 773 is followed, and the clock is stopped while both maps are crowded.
+fn open_following() -> BrowserTab {
+  tab = open_at(0)
+  tab.click("Every passenger")
+  tab.type(css("input[type=search]"), "773")
+  tab.click("Follow passenger 773")
+  tab.click("Pause")
+  tab
+}
+
+test "a double click zooms in, and the same passenger is still followed" with test_tabs {
+  set_time_limit(120s)
+  tab = open_following()
+  before = tab.bounding_box(css(".pooled .layers"))
+  tab.double_click(css(".pooled .layers"))
+  wait(1s)
+  expect tab.bounding_box(css(".pooled .layers")).width > before.width
+  expect text_of(tab, ".story b") == "Passenger #773|Passenger #773"
 }
