@@ -104,3 +104,45 @@ test "a double click zooms in, and the same passenger is still followed" with te
   expect tab.bounding_box(css(".pooled .layers")).width > before.width
   expect text_of(tab, ".story b") == "Passenger #773|Passenger #773"
 }
+
+type Gesture = button | keys | double_click | double_tap | drag | finger_drag | pinch
+
+fn move_the_map(tab: BrowserTab, gesture: Gesture) {
+  map = css(".pooled .map")
+  match gesture {
+    :button => tab.click(css(".pooled [aria-label='Zoom in']"))
+    :keys => tab.press_in("Map: Pooled", "left")
+    :double_click => tab.double_click(map)
+    :double_tap => for _ in 0..2 { tab.tap(map) }
+    :drag => {
+      tab.point_at(map, 200.0, 150.0)
+      tab.pointer_down()
+      tab.point_at(map, 260.0, 150.0)
+      tab.pointer_up()
+    }
+    :finger_drag | :pinch => {
+      if gesture == :pinch { tab.finger_down(map, 150.0, 150.0, finger: 2) }
+      tab.finger_down(map, 200.0, 150.0)
+      tab.finger_move(map, 260.0, 150.0)
+      tab.finger_up()
+      if gesture == :pinch { tab.finger_up(finger: 2) }
+    }
+  }
+}
+
+test "no way of zooming or panning changes who's followed, if anyone is" with test_tabs {
+  set_time_limit(120s)
+  tab = if each(true, false) { open_following() } else { open_at(2100) }
+  followed = text_of(tab, ".story b")
+  for gesture in Gesture.all {
+    // The map can only be panned once it's zoomed in.
+    tab.press_in("Map: Pooled", "0")
+    tab.press("+")
+    wait(1s)
+    before = tab.bounding_box(css(".pooled .layers"))
+    move_the_map(tab, gesture)
+    wait(1s)
+    expect tab.bounding_box(css(".pooled .layers")).x != before.x
+    expect "{gesture.name}: {text_of(tab, ".story b")}" == "{gesture.name}: {followed}"
+  }
+}
