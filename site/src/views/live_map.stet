@@ -1,4 +1,5 @@
 // One policy's fleet and passengers, moving through the streets.
+import extra/gestures { Taps }
 import extra/zoomable { Zoom, Zoomable }
 import ../dispatch/run { Run }
 import ../report/journey
@@ -14,10 +15,16 @@ import ./street_map { StreetMap }
 var zoom = Zoom.new()
 
 pub view LiveMap(run: Frozen<Run>, title: Str) {
+  var taps = Taps.new()
+  var followed_before_click: Size? = none
+
   live scene = Scene.at(experiment.city, run, playback.clock)
   live rain = run.evening.storm.strength(playback.now) * run.evening.storm.slowdown_percent
 
   fn follow_whoever_is_at(click: PointerEvent) {
+    // A double click or tap is for zooming, so its second half takes back the first.
+    if @taps.is_double(click) { return experiment.follow(@followed_before_click) }
+    @followed_before_click = experiment.followed
     point = Point { x: click.x * width / click.width, y: click.y * height / click.height }
     experiment.follow(journey.pick(experiment.city, run, playback.clock, point))
   }
