@@ -85,19 +85,19 @@ fn number_in(tab: BrowserTab, selector: Str, attribute: Str) -> F64 {
   tab.attribute(css(selector), attribute)?.to_float() else panic("it isn't a number")
 }
 
-// Passenger 773 is followed, and the clock is stopped while both maps are crowded.
-fn open_following() -> BrowserTab {
+// The clock is stopped when the passenger asks. For number 773, both maps are crowded by then.
+fn open_following(number: Int) -> BrowserTab {
   tab = open_at(0)
   tab.click("Every passenger")
-  tab.type(css("input[type=search]"), "773")
-  tab.click("Follow passenger 773")
+  tab.type(css("input[type=search]"), "{number}")
+  tab.click("Follow passenger {number}")
   tab.click("Pause")
   tab
 }
 
 test "a double click zooms in, and the same passenger is still followed" with test_tabs {
   set_time_limit(120s)
-  tab = open_following()
+  tab = open_following(773)
   before = tab.bounding_box(css(".pooled .layers"))
   tab.double_click(css(".pooled .layers"))
   wait(1s)
@@ -132,7 +132,7 @@ fn move_the_map(tab: BrowserTab, gesture: Gesture) {
 
 test "no way of zooming or panning changes who's followed, if anyone is" with test_tabs {
   set_time_limit(120s)
-  tab = if each(true, false) { open_following() } else { open_at(2100) }
+  tab = if each(true, false) { open_following(773) } else { open_at(2100) }
   followed = text_of(tab, ".story b")
   for gesture in Gesture.all {
     // The map can only be panned once it's zoomed in.
@@ -145,4 +145,13 @@ test "no way of zooming or panning changes who's followed, if anyone is" with te
     expect tab.bounding_box(css(".pooled .layers")).x != before.x
     expect "{gesture.name}: {text_of(tab, ".story b")}" == "{gesture.name}: {followed}"
   }
+}
+
+test "the story doesn't hide a passenger who asks in the far north" with test_tabs {
+  set_time_limit(120s)
+  requests = run_of(usual, :nearest_rider).evening.requests
+  northern = requests.find_where(asked => asked.origin < streets.columns) else panic("nobody")
+  tab = open_following(northern + 1)
+  expect not tab.bounding_box(css(".pooled .origin"))
+    .overlaps(tab.bounding_box(css(".pooled .story")))
 }
