@@ -1,4 +1,4 @@
-import test_tabs { BrowserTab, css, wait }
+import test_tabs { BoundingBox, BrowserTab, css, wait }
 import ../page { open_at, path_of, pooled, run_of, text_of, usual }
 import ../report/samples { small_run }
 import ../world/city { City }
@@ -154,4 +154,33 @@ test "the story doesn't hide a passenger who asks in the far north" with test_ta
   tab = open_following(northern + 1)
   expect not tab.bounding_box(css(".pooled .origin"))
     .overlaps(tab.bounding_box(css(".pooled .story")))
+}
+
+test "nothing but its zoom buttons covers any part of a map" with test_tabs {
+  set_time_limit(120s)
+  (across, down) = each((1440, 900), (360, 1500))
+  tab = open_following(773)
+  tab.resize(across, down)
+  for side in [".nearest", ".pooled"] {
+    (map, buttons) = (
+      tab.bounding_box(css("{side} .layers")),
+      tab.bounding_boxes(
+        css("{side} .map [aria-label^=Zoom], {side} .map [aria-label='Show all']")
+      ),
+    )
+    for column in 0..streets.columns by 5 {
+      for row in [0, 3, 6, 10, 13, 16, 19] {
+        at = streets.position(streets.corner_at(column, row))
+        (x, y) = (at.x / width * map.width, at.y / height * map.height)
+        spot = BoundingBox { x: map.x + x - 4.0, y: map.y + y - 4.0, width: 8.0, height: 8.0 }
+
+        // This step fails if anything else is at that point.
+        if not buttons.any(button => button.overlaps(spot)) {
+          tab.point_at(css("{side} .layers"), x, y)
+        }
+      }
+    }
+
+    expect buttons.size == 3
+  }
 }
