@@ -37,7 +37,6 @@ path { fill: none; stroke-linecap: round; stroke-linejoin: round; }
 }
 .legend li { display: flex; align-items: center; gap: 0.25rem; margin: 0; }
 .legend svg { width: 1.3rem; }
-.legend .hint { color: var(--rain); }
 
 @media (max-width: 1100px) {
   .legend { justify-content: start; column-gap: 0.8rem; }

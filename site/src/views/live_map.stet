@@ -8,7 +8,7 @@ import ../state/experiment
 import ../state/playback
 import ../world/streets { Point, height, width }
 import ./shapes
-import ./spotlight { Spotlight, Story }
+import ./spotlight { Caption, Spotlight }
 import ./street_map { StreetMap }
 
 // The two maps share this, so that they always show the same streets.
@@ -58,8 +58,8 @@ pub view LiveMap(run: Frozen<Run>, title: Str) {
         style.opacity={F64(@rain) / 3500.0}
       ></div>
     }
-    if experiment.followed is some(request) { <Story run={run} request={request}/> }
   </div>
+  <Caption run={run}/>
 }
 
 pub view Legend() {
@@ -74,7 +74,6 @@ pub view Legend() {
     <li><Key><path class="free" d="M0 0h0"/></Key>"Free rider"</li>
     <li><Key><path class="waiting" d="M0 0h0"/></Key>"Waiting for a match"</li>
     <li><Key><path class="canceled" d="M-34-34l68 68m0-68l-68 68"/></Key>"Canceled"</li>
-    <li class="hint">"Click a passenger to follow them on both maps."</li>
   </ul>
 }
 

@@ -17,19 +17,24 @@
 .flag { fill: white; stroke: white; stroke-width: 22; }
 .rider { fill: var(--tone); stroke: white; stroke-width: 20; }
 
-.story {
-  position: absolute;
-  inset: 0.5rem 0.5rem auto;
+/* The strip has room for the longest story. */
+.story, .hint {
   display: flex;
   align-items: center;
   gap: 0.5rem;
+  min-height: 3rem;
+  margin: 0;
   padding: 0.3rem 0.3rem 0.3rem 0.7rem;
-  border-left: 3px solid var(--tone);
-  border-radius: 5px;
-  background: #131c29d9;
+  border-left: 3px solid var(--tone, transparent);
+  background: var(--muted);
   font-size: 0.9rem;
   font-variant-numeric: tabular-nums;
   line-height: 1.3;
 }
+.hint { color: var(--rain); }
 .story p { flex: 1; margin: 0; }
 .story b { color: var(--tone); }
+
+@container (max-width: 400px) {
+  .story, .hint { min-height: 4.2rem; }
+}

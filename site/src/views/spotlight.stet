@@ -26,7 +26,17 @@ pub view Spotlight(run: Frozen<Run>, request: Size) {
   </svg>
 }
 
-pub view Story(run: Frozen<Run>, request: Size) {
+// The strip under a map. It's always there, so that a click never moves a map from under the
+// pointer.
+pub view Caption(run: Frozen<Run>) {
+  if experiment.followed is some(request) {
+    <Story run={run} request={request}/>
+  } else {
+    <p class="hint">"Click a passenger to follow them on both maps."</p>
+  }
+}
+
+view Story(run: Frozen<Run>, request: Size) {
   <div class="story stage-{stage.of_passenger(run, request, playback.now).name}">
     <p><b>"Passenger #{request + 1}"</b>" {story(run, request, playback.now)}"</p>
     <button

@@ -184,3 +184,14 @@ test "nothing but its zoom buttons covers any part of a map" with test_tabs {
     expect buttons.size == 3
   }
 }
+
+test "on a phone, the lower map stays where it is as a story comes and goes" with test_tabs {
+  set_time_limit(120s)
+  tab = open_following(773)
+  tab.resize(360, 1500)
+  tab.type("Time", "3600")
+  expect text_of(tab, ".nearest .story p").contains("arrived at")
+  before = tab.bounding_box(css(".pooled .map"))
+  tab.click("Stop following, under Pooled")
+  expect tab.count(css(".hint")) == 2 and tab.bounding_box(css(".pooled .map")) == before
+}
