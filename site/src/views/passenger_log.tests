@@ -80,3 +80,10 @@ test "Follow plays a passenger's evening slowly from when they ask, until it's d
   tab.click("Stop following, under Pooled")
   expect tab.count(css(".story")) == 0
 }
+
+test "the search finds a passenger by their number as the page writes it" {
+  tab = open_at(0)
+  tab.click("Every passenger")
+  tab.type(css("input[type=search]"), "#773")
+  expect text_of(tab, "tbody td:first-of-type") == "#773"
+}
