@@ -87,3 +87,24 @@ test "the search finds a passenger by their number as the page writes it" {
   tab.type(css("input[type=search]"), "#773")
   expect text_of(tab, "tbody td:first-of-type") == "#773"
 }
+
+test "whatever any part of the page calls a passenger, searching for that puts them first" {
+  set_time_limit(120s)
+  number = each(1, 12, 1024)
+  tab = open_at(0)
+  tab.click("Every passenger")
+  tab.type(css("input[type=search]"), "{number}")
+  in_log = tab.texts(css("tbody td:first-of-type"))[0]
+  tab.click("Follow passenger {number}")
+  in_story = text_of(tab, ".pooled .story b").replace("Passenger ", "")
+  tab.click("Inside a pool")
+  tab.click("Next pool")
+  in_pool = tab.texts(css(".matrix th")).first_where(name => name.ends_with("{number}"))
+    else panic("they aren't in the next pool")
+
+  tab.click("Every passenger")
+  for name in [in_log, in_story, in_pool] {
+    tab.type(css("input[type=search]"), name)
+    expect tab.texts(css("tbody td:first-of-type")).first() == in_log
+  }
+}
