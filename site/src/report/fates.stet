@@ -25,8 +25,15 @@ table served_by(nearest: Stage, pooled: Stage) -> ServedBy {
 // `wait` is the seconds from asking until being picked up or canceling, if either has happened.
 pub data Fate { stage: Stage, wait: Int? }
 
-// Passengers are numbered from 1.
-pub data Fates { number: Int, asked_at: Int, nearest: Fate, pooled: Fate, served_by: ServedBy }
+// Passengers are numbered from 1. `name` is the number as it's shown, for the log's search to find.
+pub data Fates {
+  number: Int,
+  name: Text,
+  asked_at: Int,
+  nearest: Fate,
+  pooled: Fate,
+  served_by: ServedBy,
+}
 
 pub ServedBy is fields.Fields
 pub Fate is fields.Fields
@@ -60,6 +67,7 @@ pub fn of_everyone(comparison: Comparison) -> List<Fates> {
     (nearest, pooled) = (fate_of(comparison.nearest, request), fate_of(comparison.pooled, request))
     Fates {
       number: request + 1,
+      name: "#{request + 1}",
       asked_at: requests[request].at,
       served_by: served_by(nearest.stage, pooled.stage),
       nearest,

@@ -27,7 +27,7 @@ pub view PassengerLog() {
   live rows = fates.of_everyone(experiment.comparison)
   live choices = ServedBy.all.map(group => FilterOption { value: group.name, label: group.label })
   live columns = [
-    column("number", "Passenger"),
+    column("number", "Passenger", also_shows: ["name"]),
     column("asked_at", "Asked", searchable: false),
     column("nearest.stage", "Nearest rider", searchable: false),
     column("nearest.wait", "Nearest wait", searchable: false),
@@ -65,7 +65,7 @@ pub view PassengerLog() {
 
 view FollowButton(row: Fates) {
   <button class="link" aria-label="Follow passenger {row.number}" on.click={watch(row)}>
-    "#{row.number}"
+    {row.name}
   </button>
 }
 
