@@ -92,3 +92,31 @@ test "clicking and typing at random never breaks the page" {
   tab.set_frame_rate(2)
   tab.run_random_steps(40)
 }
+
+// The focused control is in the window, and the timeline, which stays at the top, isn't over it. Of
+// something large, such as a map, a part will do.
+fn is_focus_in_sight(tab: BrowserTab, window_height: Int) -> Bool {
+  (focused, timeline) = (tab.bounding_box(css(":focus")), tab.bounding_box(css(".timeline")))
+  is_below_timeline = tab.count(css(".desk :focus")) == 1
+  top = max(focused.y, if is_below_timeline { timeline.y + timeline.height } else { 0.0 })
+  min(focused.y + focused.height, F64(window_height)) - top >= min(focused.height, 50.0) - 1.0
+}
+
+test "the focus is in sight after following a passenger from the keyboard" {
+  set_time_limit(120s)
+  tab = open_at(0)
+  tab.click("Every passenger")
+  tab.press_in("Follow passenger 7", "enter")
+  wait(200ms)
+  expect is_focus_in_sight(tab, 800)
+}
+
+test "going back to the tabs doesn't leave them under the timeline" {
+  set_time_limit(120s)
+  tab = open_at(0)
+  tab.resize(1280, 720)
+  tab.click("Every passenger")
+  tab.focus("Next page")
+  while tab.count(css("[role=tab]:focus")) == 0 { tab.press("shift+tab") }
+  expect is_focus_in_sight(tab, 720)
+}
