@@ -120,3 +120,16 @@ test "going back to the tabs doesn't leave them under the timeline" {
   while tab.count(css("[role=tab]:focus")) == 0 { tab.press("shift+tab") }
   expect is_focus_in_sight(tab, 720)
 }
+
+test "every control is in sight as the keyboard goes back up the page" {
+  set_time_limit(300s)
+  (across, down) = each((1280, 720), (360, 640))
+  tab = open_at(0)
+  tab.resize(across, down)
+  tab.click("Every passenger")
+  tab.focus("Next page")
+  while not tab.is_focused("How it works") {
+    tab.press("shift+tab")
+    expect is_focus_in_sight(tab, down)
+  }
+}
