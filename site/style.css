@@ -37,6 +37,8 @@
 }
 .desk > * { grid-column: 2; }
 .desk > aside { grid-area: 1 / 1 / 4; }
+/* Whatever takes the focus is scrolled clear of the timeline, which stays at the top. */
+.desk * { scroll-margin-top: 4.5rem; }
 .policies { display: grid; grid-template-columns: repeat(2, minmax(0, 1fr)); gap: 1rem; }
 
 :where(.panel) { padding: 0.75rem 0.9rem 0.9rem; border-radius: 8px; background: var(--panel); }
@@ -52,5 +54,6 @@
 @media (max-width: 700px) {
   .console { padding-inline: 0.75rem; }
   .console > header button { margin-inline-start: -0.5rem; }
+  .desk * { scroll-margin-top: 9rem; }
   .policies { grid-template-columns: minmax(0, 1fr); }
 }

@@ -19,6 +19,7 @@ fn watch(row: Fates) {
   experiment.follow(Size(row.number - 1))
   playback.replay_slowly_from(row.asked_at)
   Window.scroll_to("top")
+  Window.focus("play")
 }
 
 pub view PassengerLog() {

@@ -24,7 +24,7 @@ pub view Timeline() {
   live storm = experiment.scenario.storm
 
   <section class="timeline" aria-label="Playback">
-    <button class="primary play" on.click={playback.toggle()}>
+    <button id="play" class="primary play" on.click={playback.toggle()}>
       if playback.is_playing {
         <Icon name={icons.pause}/>"Pause"
       } else if playback.is_over {
