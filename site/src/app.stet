@@ -1,6 +1,7 @@
 // A dispatch console that runs one rainy hour under two policies, side by side.
 import icons { Icon }
 import ./state/experiment
+import ./state/trials { Background, InWorker }
 import ./views/about { About }
 import ./views/charts { Trends }
 import ./views/controls { Controls }
@@ -8,6 +9,8 @@ import ./views/live_map { Legend }
 import ./views/policy_panel { PolicyPanel }
 import ./views/studies { Studies }
 import ./views/timeline { Timeline }
+
+with Background = InWorker {}
 
 view Page() {
   var shows_about = false

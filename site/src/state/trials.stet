@@ -2,7 +2,22 @@
 import worker
 import ../dispatch/policy { radii, windows }
 import ../report/sweep { Trial }
+import ../world/city { Meters }
+import ../world/evening { Scenario }
 import ./experiment
+
+// This is a port so that a test can stand in for a worker that can't be started.
+pub port Background {
+  try_radius(scenario: Scenario, radius: Meters) within forever -> done(List<Trial>) | no_worker
+}
+
+pub data InWorker {}
+
+pub InWorker is Background {
+  fn try_radius(self, scenario: Scenario, radius: Meters) -> Background.try_radius {
+    :done((await worker.run(() => sweep.try_radius(scenario, radius))) else return :no_worker)
+  }
+}
 
 pub var done: List<Trial> = []
 pub const total = radii.size * windows.size
@@ -24,9 +39,13 @@ task try_everything {
   await sleep(400ms)
   scenario = experiment.scenario
   for radius in radii {
-    // If no worker can be started, the page does the work itself.
-    row = (await worker.run(() => sweep.try_radius(scenario, radius)))
-      else sweep.try_radius(scenario, radius)
+    row = match await Background.try_radius(scenario, radius) {
+      :done(found) => found
+      :canceled => return
+      // If no worker can do it, the page does the work itself.
+      :no_worker | :timed_out | :malformed => sweep.try_radius(scenario, radius)
+    }
+
     @done.append(row)
   }
 }

@@ -1,5 +1,7 @@
 import test_tabs { BrowserTab, css, open_tab, wait }
 import ../page { completed_by, open_at, pooled, run_of, text_of, usual }
+import ../state/trials { Background }
+import ../world/city { Meters }
 import ../world/evening { Scenario }
 
 with test_tabs
@@ -85,4 +87,35 @@ test "the cells are of the weather, fleet and day on the maps, from a link or fr
   tab.click("Another day")
   wait(1s)
   expect_cell_of(tab, Scenario { storm: :shower, fleet_size: 80, day: 10 })
+}
+
+data NoWorker {}
+
+NoWorker is Background {
+  fn try_radius(self, _scenario: Scenario, _radius: Meters) -> Background.try_radius { :no_worker }
+}
+
+test "the page fills the cells itself if no worker can be started" with Background = NoWorker {} {
+  set_time_limit(120s)
+  tab = open_tab("/?weather=shower&riders=100&day=9&radius=1000&pool=20")
+  tab.click("Pause")
+  wait(1s)
+  expect Background.try_radius.calls.size == 7 and tab.count(css(".cell")) == 49
+  expect_cell_of(tab, Scenario { storm: :shower, fleet_size: 100, day: 9 })
+}
+
+test "a row that's being worked out when the evening changes is never shown" {
+  set_time_limit(120s)
+  tab = open_tab("/?weather=shower&riders=100&day=9&radius=1000&pool=20")
+  tab.click("Pause")
+
+  // Here a worker takes 10 ms. So the third row, which has the chosen cell, is under way.
+  wait(425ms)
+  expect tab.count(css(".cell")) == 14
+  tab.click("Another day")
+  wait(300ms)
+  expect tab.count(css(".cell")) == 0
+  wait(1s)
+  expect tab.count(css(".cell")) == 49
+  expect_cell_of(tab, Scenario { storm: :shower, fleet_size: 100, day: 10 })
 }
