@@ -123,3 +123,18 @@ test "a pool where solving wins has more matches, or a minute less of pickups" {
     expect path_of(tab, "path.in-order") != path_of(tab, "path.solved")
   }
 }
+
+test "a pool with no match doesn't promise the next one to someone who gives up before it" {
+  run = run_of(usual, pooled(400, 10))
+  held = run.rounds.first_where(round => {
+    round.plan.all(choice => choice is none)
+      and round.roll.passengers.any(
+        person => run.evening.requests[person.id].match_by <= round.roll.at + 10
+      )
+  }) else panic("there's no such pool")
+
+  tab = open_at(held.roll.at)
+  tab.type("Pickup radius", "0")
+  tab.click("Inside a pool")
+  expect text_of(tab, ".nothing").ends_with("stays for the next, unless they give up first.")
+}
