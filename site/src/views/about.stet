@@ -28,8 +28,9 @@ pub view About(on.close) {
     <p>
       "Every few seconds, all the waiting passengers and free riders are matched together. The pool"
       " makes as many matches as the radius allows, with the least total pickup time among those"
-      " choices. Whoever is left stays for the next pool. Even with no wait this differs from"
-      " nearest rider, since a rider who comes free takes the closest request and not the oldest."
+      " choices. Whoever is left stays for the next pool, unless they give up first. Even with no"
+      " wait this differs from nearest rider, since a rider who comes free takes the closest request"
+      " and not the oldest."
     </p>
     <h3>"The city"</h3>
     <ul>

@@ -40,7 +40,8 @@ pub view PoolInspector() {
       </h3>
       if @study.solved.matches == 0 {
         <p class="nothing">
-          "No match can be made in this pool. Anyone who's waiting stays for the next."
+          "No match can be made in this pool. Anyone who's waiting stays for the next, unless they"
+          " give up first."
         </p>
       } else {
         <ul class="plans">
