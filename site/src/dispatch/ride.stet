@@ -73,10 +73,12 @@ pub fn send(
 
   if planned.arrives <= asked.pickup_by {
     trip_speed = evening.storm.speed(planned.arrives)
-    return Match {
-      ..made,
-      trip: leg(city, asked.origin, asked.destination, planned.arrives, trip_speed),
-    }
+    trip = leg(city, asked.origin, asked.destination, planned.arrives, trip_speed)
+
+    // The ledger relies on this. It's Match's `where`, which alone would be left to a run-time
+    // check.
+    prove trip.departs == made.approach.arrives
+    return Match { ..made, trip }
   }
 
   // The passenger cancels first, and the rider pulls over at the next corner.
