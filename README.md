@@ -12,20 +12,38 @@ mostly empty.
 
 It's written in Stet, whose pages are experimental. It has only been tried in Chromium.
 
+## Questions for the owner
+
+The spec doesn't settle these. Each says what the page does today.
+
+- **Should waiting pay more?** It can add up to a tenth at a wide radius, but a tighter radius with
+  no wait does about as well. On 180 evenings, the best setting of all was never 1.5% ahead of the
+  best with no wait. Making waiting win outright would take other numbers for the city.
+- **Is "nearest" by time or by distance?** It's by pickup time in whole seconds, so a rider who's up
+  to 7 m closer can lose a tie to one with a lower number. Going by meters would shift the figures.
+- **Should nearest rider have a radius too?** It has none, and it serves its queue in order. So the
+  two sides differ in three ways at once: the radius, the wait, and who's served first.
+- **Should a new setting take effect from the present moment?** It runs the hour again from 17:00,
+  so you can't watch a fleet that's already trapped recover.
+- **Should the keyboard pick a passenger by place?** It can follow anyone from the list, which
+  doesn't say where they are. Only a pointer can ask whose mark is at a spot on the map.
+
 ## Using it
 
 - Play the hour, or drag along the timeline.
 - Move **Pickup radius** and **Pool requests for**, or change the weather, the fleet or the day. Any
   change runs the whole hour again from 17:00, and keeps your place. The address holds your choices.
-- Click a passenger on a map to follow them under both policies.
+- Click a passenger on a map, or the cross where one canceled, to follow them under both policies.
+  Zooming and panning don't change who's followed. The zoom buttons cover a few corners in the
+  southeast, until you zoom in.
 - **When does waiting help?** runs the evening under all 49 settings. **Inside a pool** shows the
-  table of pickup times that was solved. **Every passenger** lists each request's two outcomes.
+  table of pickup times that was solved. **Every passenger** lists each request's two outcomes,
+  and is searched by number.
 
 The city and its numbers are made up, and were tuned so that a downpour just overloads the usual
 fleet. **How it works** on the page lists the assumptions. In this model, most of the gain over
-nearest rider comes from choosing the closest waiting request and from the radius. Waiting adds a few
-percent more when the radius is wide and riders are a little short, and otherwise it adds little or
-costs trips.
+nearest rider comes from choosing the closest waiting request and from the radius. Waiting wins back
+some of what a wide radius loses when riders are short, and otherwise it adds little or costs trips.
 
 ## The rules, and what's proved
 
@@ -55,8 +73,8 @@ comparison's two runs are of the same one, with the same rain, streets and start
 
 These are proved too:
 
-- Nearest rider only passes over a rider for one at least as near, or one who went to an earlier
-  request.
+- Nearest rider only passes over a rider who went to an earlier request, or for one whose pickup
+  takes no more whole seconds.
 - Under either policy, a round never leaves a passenger waiting while a rider in their reach stands
   idle. Nobody is matched before they ask, or once they've given up.
 - A passenger is carried, to where they asked, just when their rider arrives by the time at which
@@ -83,14 +101,15 @@ run time.
   the maps.
 - The page's state. As the page tests run, two `tested claim`s check that the maps have the evening
   that the controls name, and that the chosen cell of the heat map agrees with the pooled side
-  (state/).
+  (state/). Page tests also change the evening while the heat map is being filled, and fill it with
+  no worker.
+- Whom a click picks. A test clicks every mark at generated moments. Others check that zooming keeps
+  the passenger, that nothing else covers the maps, and that the keyboard's focus stays in sight.
 - What's drawn: the figures, maps, charts and sentences. Page tests read them back, and compare them
   with answers worked out from the matches or by hand.
 
 Beside the proofs, an audit goes through real evenings and generated odd ones. It checks each pool
 against a separate min-cost flow solver, and each ride against the streets.
-
-Nothing checks the line in state/trials.stet that fills the heat map when no worker can be started.
 
 ## The code
 
@@ -104,7 +123,7 @@ It's all in site/src. Only state/, views/ and app.stet have vars or views.
 | report/ | What the console shows, as plain values |
 | state/, views/ | The page |
 
-The page uses Stet's look, icons, tabs, dialog, zoomable and data_table. It leaves data_table for the
-heat map and for a pool's pickup times, since those are grids whose two axes are both data, and not
-rows to sort or filter. It leaves tooltips and shortcuts, since every control is labeled and works
-from the keyboard.
+The page uses Stet's look, icons, tabs, dialog, zoomable, gestures and data_table. It leaves
+data_table for the heat map and for a pool's pickup times, since those are grids whose two axes are
+both data, and not rows to sort or filter. It leaves tooltips and shortcuts, since every control is
+labeled and works from the keyboard.
