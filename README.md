@@ -12,27 +12,26 @@ mostly empty.
 
 It's written in Stet, whose pages are experimental. It has only been tried in Chromium.
 
-## Questions for the owner
+## Limits
 
-The spec doesn't settle these. Each says what the page does today.
-
-- **Should waiting pay more?** It can add up to a tenth at a wide radius, but a tighter radius with
-  no wait does about as well. On 180 evenings, the best setting of all was never 1.5% ahead of the
-  best with no wait. Making waiting win outright would take other numbers for the city.
-- **Is "nearest" by time or by distance?** It's by pickup time in whole seconds, so a rider who's up
-  to 7 m closer can lose a tie to one with a lower number. Going by meters would shift the figures.
-- **Should nearest rider have a radius too?** It has none, and it serves its queue in order. So the
-  two sides differ in three ways at once: the radius, the wait, and who's served first.
-- **Should a new setting take effect from the present moment?** It runs the hour again from 17:00,
-  so you can't watch a fleet that's already trapped recover.
-- **Should the keyboard pick a passenger by place?** It can follow anyone from the list, which
-  doesn't say where they are. Only a pointer can ask whose mark is at a spot on the map.
+- **Waiting doesn't win outright.** It can add up to a tenth at a wide radius, but a tighter radius
+  with no wait does about as well. On 180 evenings, the best setting of all was never 1.5% ahead of
+  the best with no wait.
+- **"Nearest" is by pickup time in whole seconds,** so a rider who's up to 7 m closer can lose a tie
+  to one with a lower number.
+- **Nearest rider has no radius,** and it serves its queue in order. So the two sides differ in three
+  ways at once: the radius, the wait, and who's served first.
+- **A new setting runs the hour again from 17:00,** so you can't watch a fleet that's already trapped
+  recover.
+- **The keyboard can't pick a passenger by place.** It can follow anyone from the list, which doesn't
+  say where they are. Only a pointer can ask whose mark is at a spot on the map.
 
 ## Using it
 
 - Play the hour, or drag along the timeline.
 - Move **Pickup radius** and **Pool requests for**, or change the weather, the fleet or the day. Any
   change runs the whole hour again from 17:00, and keeps your place. The address holds your choices.
+- Type a **Day** from 1 to 365, and press Enter or leave the field. Anything else changes nothing.
 - Click a passenger on a map, or the cross where one canceled, to follow them under both policies.
   Zooming and panning don't change who's followed. The zoom buttons cover a few corners in the
   southeast, until you zoom in.
@@ -44,6 +43,35 @@ The city and its numbers are made up, and were tuned so that a downpour just ove
 fleet. **How it works** on the page lists the assumptions. In this model, most of the gain over
 nearest rider comes from choosing the closest waiting request and from the radius. Waiting wins back
 some of what a wide radius loses when riders are short, and otherwise it adds little or costs trips.
+
+## Over many evenings
+
+This tab runs a *study*: nearest rider and all 49 settings, on 5, 10 or 20 days in a row from the
+chosen one, with the chosen weather and fleet. Day 1 follows 365.
+
+- **Run** replaces any earlier study, and **Stop** keeps the evenings that have finished. Changing
+  the weather or the fleet stops and clears it, and so does a reload. Nothing else does.
+- Each run gives four whole numbers at 18:00: completed trips, cancellations, empty kilometers and
+  **passenger's wait**. That's the mean seconds from asking to being picked up, among those picked up
+  by 18:00, with halves rounded up. It isn't the console's "Average pickup", which starts at the match.
+- Means have one decimal, with halves rounded away from zero, but exact values decide everything.
+- A setting is **steadily better** than another if it's better on at least nine tenths of the finished
+  evenings, and **steadily worse** likewise. A tie counts for neither.
+- The **recommendation** has the most mean trips among the settings whose mean wait is within your
+  limit. Ties go to the shorter pool time, then the smaller radius. The others within the limit are
+  **about as good** unless it's steadily better than them on trips. The limit is digits alone, or
+  empty for none, and spaces round it are ignored.
+- With fewer than five finished evenings, there are no marks and no recommendation.
+- **Watch** puts a day on the maps and scrolls up to them. It leaves the clock as it is.
+- **Download** saves the finished evenings as CSV. An empty radius is no limit, and a pool time of 0
+  is no wait.
+
+These must always hold:
+
+- Running or stopped, everything in a study covers the same whole evenings, each once, all of the
+  weather and fleet that it names.
+- Each evening's figures are those of the run that the console shows for that day and setting.
+- No setting within the limit has more mean trips than the recommended one.
 
 ## The rules, and what's proved
 
