@@ -4,6 +4,7 @@ import ../dispatch/run { Run }
 import ../world/city { City }
 import ../world/evening { Evening, Request, Scenario }
 import ../world/streets { corner_at }
+import ./study { Length, Study }
 
 fn asking(at: Int, column: Int, pickup_by: Int) -> Request {
   Request {
@@ -24,4 +25,11 @@ pub fn small_run(city: City) -> Run {
 
 pub fn downpour_run(city: City, policy: Policy) -> Run {
   Run(city, Evening(city, Scenario { storm: :downpour, fleet_size: 160, day: 1 }), policy)
+}
+
+pub fn study_of(first: Scenario, length: Length) -> Study {
+  var study = Study(first, length)
+  while not study.is_finished() { study = study.advanced() }
+
+  study
 }
