@@ -4,7 +4,7 @@ import ../dispatch/run { Run }
 import ../world/city { City }
 import ../world/evening { Evening, Request, Scenario }
 import ../world/streets { corner_at }
-import ./study { Length, Study }
+import ./study { Length, Results, Study }
 
 fn asking(at: Int, column: Int, pickup_by: Int) -> Request {
   Request {
@@ -32,4 +32,9 @@ pub fn study_of(first: Scenario, length: Length) -> Study {
   while not study.is_finished() { study = study.advanced() }
 
   study
+}
+
+// The ticket's usual study, but with any number of evenings.
+pub fn downpours(length: Length) -> List<Results> {
+  study_of(Scenario { storm: :downpour, fleet_size: 160, day: 1 }, length).evenings
 }
