@@ -14,7 +14,7 @@ pub fn total(evenings: [Results], policy: Policy, measure: Measure) -> Int {
 // On how many of the evenings a policy was better, and on how many worse. The rest were ties.
 pub data Standing { evenings: Int, better: Int, worse: Int }
 
-spec fn times_ahead(evenings: [Results], one: Policy, other: Policy, measure: Measure) -> Int {
+pub spec fn times_ahead(evenings: [Results], one: Policy, other: Policy, measure: Measure) -> Int {
   evenings.count(results => {
     (ours, theirs) = (results.under(one).get(measure), results.under(other).get(measure))
     if measure == :trips { ours > theirs } else { ours < theirs }
