@@ -43,7 +43,7 @@ test "the address keeps the experiment through a reload" {
   tab.type("Pool requests for", "3")
   verdict = text_of(tab, ".verdict")
   tab.reload()
-  expect text_of(tab, ".slider b") == "No limit|20 s|100 riders" and tab.is_visible("Day 2")
+  expect text_of(tab, ".slider b") == "No limit|20 s|100 riders" and tab.value("Day") == "2"
   expect text_of(tab, ".storms [aria-pressed=true]") == "Monsoon"
   expect text_of(tab, ".verdict") == verdict
 }
@@ -56,14 +56,14 @@ test "the address follows a change of evening alone" {
 
 test "a damaged link gives the usual value for each part that makes no sense" {
   tab = open_tab("/?weather=snow&riders=99999999999999999999&day=-4&radius=700&pool=0")
-  expect text_of(tab, ".slider b") == "700 m|10 s|160 riders" and tab.is_visible("Day 1")
+  expect text_of(tab, ".slider b") == "700 m|10 s|160 riders" and tab.value("Day") == "1"
   expect text_of(tab, ".storms [aria-pressed=true]") == "Downpour"
 }
 
 test "the day after the last is the first" {
   tab = open_tab("/?day=365")
   tab.click("Another day")
-  expect tab.is_visible("Day 1")
+  expect tab.value("Day") == "1"
 }
 
 test "How it works gives the model's figures, and closes again" {

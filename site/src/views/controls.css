@@ -18,7 +18,9 @@ section { display: grid; gap: 0.7rem; align-content: start; }
   font-weight: 600;
 }
 .effect { color: var(--muted-foreground); }
-.day { display: flex; align-items: center; justify-content: space-between; }
+.day, .day label { display: flex; align-items: center; gap: 0.35rem; font-weight: 400; }
+.day input { width: 3rem; padding-inline: 0.25rem; text-align: center; }
+.day small { flex: 1; color: var(--muted-foreground); white-space: nowrap; }
 
 @media (min-width: 1101px) and (min-height: 600px) {
   .controls { position: sticky; top: 4rem; }

@@ -2,7 +2,7 @@
 import icons { Icon }
 import ../dispatch/policy { Settings, radii, windows }
 import ../state/experiment
-import ../world/evening { Scenario, fleet_sizes }
+import ../world/evening { Day, Scenario, fleet_sizes }
 import ../world/weather { Storm }
 import ./words
 
@@ -67,12 +67,22 @@ view Evening() {
       on.choose={experiment.set_scenario(Scenario { ..@scenario, fleet_size: value })}
     />
     <div class="day">
-      <span>"Day {@scenario.day}"</span>
+      <label>
+        "Day" <input inputmode="numeric" value="{@scenario.day}" on.change={enter_day(value)}/>
+      </label>
+      <small>"of 365"</small>
       <button class="small" on.click={experiment.set_scenario(@scenario.next_day())}>
         <Icon name={icons.dices}/>"Another day"
       </button>
     </div>
   </section>
+}
+
+// This waits for Enter or for the focus to leave, or else typing 366 would choose day 36.
+fn enter_day(typed: Str) {
+  number = typed.trim().bytes.parse_digits(10) else return
+  day = Day.of(number) else return
+  experiment.set_scenario(Scenario { ..experiment.scenario, day })
 }
 
 fn effect_of(storm: Storm) -> Text {

@@ -37,8 +37,36 @@ test "another evening keeps the settings, and both sides get the same requests" 
   tab.click("Another day")
   scenario = Scenario { storm: :dry, fleet_size: 200, day: 2 }
   expect_verdict(tab, scenario, pooled(400, 10), "fewer")
-  expect tab.is_visible("Day 2") and tab.is_visible("Dry all evening")
+  expect tab.value("Day") == "2" and tab.is_visible("Dry all evening")
 
   requests = run_of(scenario, :nearest_rider).evening.requests.size.with_commas()
   expect text_of(tab, ".completed dd + dd") == "of {requests} requests|of {requests} requests"
+}
+
+test "a typed day is put on the maps and in the address, and keeps the clock" {
+  tab = open_at(2400)
+  tab.type("Day", "365")
+  tab.press("enter")
+  expect_verdict(tab, Scenario { ..usual, day: 365 }, pooled(2000, 10), "more")
+  expect tab.address().contains("&day=365&") and text_of(tab, ".clock b") == "17:40:00"
+
+  // Leaving the field enters it too.
+  tab.type("Day", "40")
+  tab.click("Another day")
+  expect tab.value("Day") == "41" and tab.address().contains("&day=41&")
+}
+
+test "anything but a day from 1 to 365 leaves the day as it was" {
+  set_time_limit(120s)
+  tab = open_at(0)
+  tab.type("Day", "363")
+  tab.press("enter")
+  for typed in ["366", "0", "-4", "", "2.5", "1e2", "12th", "99999999999999999999"] {
+    tab.type("Day", "")
+    for key in typed.chars { tab.press("{key}") }
+
+    expect tab.value("Day") == typed
+    tab.press("enter")
+    expect tab.value("Day") == "363" and tab.address().contains("&day=363&")
+  }
 }
