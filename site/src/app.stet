@@ -1,7 +1,7 @@
 // A dispatch console that runs one rainy hour under two policies, side by side.
 import icons { Icon }
+import ./state/background { Background, InWorker }
 import ./state/experiment
-import ./state/trials { Background, InWorker }
 import ./views/about { About }
 import ./views/charts { Trends }
 import ./views/controls { Controls }

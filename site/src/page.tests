@@ -1,10 +1,11 @@
 // Helpers for page tests. What they expect is worked out from a run's matches alone, and not by the
 // code that the page's figures come from.
-import test_tabs { BrowserTab, css, open_tab }
+import test_tabs { BrowserTab, css, open_tab, wait }
 import ./dispatch/ledger { Match }
 import ./dispatch/policy { Policy, Settings }
 import ./dispatch/run { Run }
-import ./world/city { City }
+import ./state/background { Background }
+import ./world/city { City, Meters }
 import ./world/evening { Evening, Scenario }
 
 pub const usual = Scenario { storm: :downpour, fleet_size: 160, day: 1 }
@@ -50,3 +51,27 @@ pub fn text_of(tab: BrowserTab, selector: Str) -> Text { tab.texts(css(selector)
 
 // A drawing's path, or nothing if there's no such element.
 pub fn path_of(tab: BrowserTab, selector: Str) -> Text { tab.attribute(css(selector), "d") else "" }
+
+// In a test, a worker takes 10 ms for each of the ten steps of a study's evening.
+pub const an_evening = 100ms
+
+// Opens the page at 18:00, with the tab of many evenings showing.
+pub fn open_evenings() -> BrowserTab {
+  tab = open_at(3600)
+  tab.click("Over many evenings")
+  tab
+}
+
+// Runs a study, and waits until it's halfway through the evening after this many.
+pub fn run_for(tab: BrowserTab, evenings: Int) {
+  tab.click("Run")
+  wait(an_evening * evenings + 55ms)
+}
+
+pub data NoWorker {}
+
+pub NoWorker is Background {
+  fn try_radius(self, _scenario: Scenario, _radius: Meters) -> Background.try_radius { :no_worker }
+
+  fn start(self) -> Background.start { :no_worker }
+}

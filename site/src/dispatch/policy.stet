@@ -46,5 +46,6 @@ pub fn Policy.plan(self, pool: Pool) -> Plan {
 // The settings that the console offers.
 pub const radii: List<Meters> = [400, 700, 1000, 1500, 2000, 3000, no_limit]
 pub const windows: List<Window> = [1, 5, 10, 20, 30, 45, 60]
+
 pub const offered: List<Settings> =
   radii.flat_map(radius => windows.map(window => Settings { radius, window }))

@@ -66,19 +66,16 @@ const runs_in_a_step = 5
 
 // The study a few runs further on. This runs in a worker, where it's quicker to build the city
 // again than to be sent a copy.
-pub fn Study.advanced(self) -> Study {
+pub fn Study.advanced(take self) -> Study {
   require not @is_finished()
-  claim result.first == @first and result.length == @length
-  claim @evenings.size <= result.evenings.size <= @evenings.size + 1
-  claim every days, results in @evenings { identical(result.evenings[days], results) }
+  claim result.first == old @first and result.length == old @length
+  claim old @evenings.size <= result.evenings.size <= old @evenings.size + 1
+  claim every days, results in old @evenings { identical(result.evenings[days], results) }
 
   results = with_more_runs(@under_way)
   if not results.is_whole() { return Study { ..self, under_way: results } }
-  Study {
-    ..self,
-    evenings: @evenings + [results],
-    under_way: Results { scenario: results.scenario.next_day() },
-  }
+  under_way = Results { scenario: results.scenario.next_day() }
+  Study { ..self, evenings: @evenings + [results], under_way }
 }
 
 fn with_more_runs(so_far: Results) -> Results {

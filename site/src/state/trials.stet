@@ -1,23 +1,8 @@
 // The present evening under every setting, worked out in the background a radius at a time.
-import worker
 import ../dispatch/policy { radii, windows }
 import ../report/sweep { Trial }
-import ../world/city { Meters }
-import ../world/evening { Scenario }
+import ./background { Background }
 import ./experiment
-
-// This is a port so that a test can stand in for a worker that can't be started.
-pub port Background {
-  try_radius(scenario: Scenario, radius: Meters) within forever -> done(List<Trial>) | no_worker
-}
-
-pub data InWorker {}
-
-pub InWorker is Background {
-  fn try_radius(self, scenario: Scenario, radius: Meters) -> Background.try_radius {
-    :done((await worker.run(() => sweep.try_radius(scenario, radius))) else return :no_worker)
-  }
-}
 
 pub var done: List<Trial> = []
 pub const total = radii.size * windows.size

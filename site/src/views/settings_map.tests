@@ -1,7 +1,6 @@
 import test_tabs { BrowserTab, css, open_tab, wait }
-import ../page { completed_by, open_at, pooled, run_of, text_of, usual }
-import ../state/trials { Background }
-import ../world/city { Meters }
+import ../page { NoWorker, completed_by, open_at, pooled, run_of, text_of, usual }
+import ../state/background { Background }
 import ../world/evening { Scenario }
 
 with test_tabs
@@ -87,12 +86,6 @@ test "the cells are of the weather, fleet and day on the maps, from a link or fr
   tab.click("Another day")
   wait(1s)
   expect_cell_of(tab, Scenario { storm: :shower, fleet_size: 80, day: 10 })
-}
-
-data NoWorker {}
-
-NoWorker is Background {
-  fn try_radius(self, _scenario: Scenario, _radius: Meters) -> Background.try_radius { :no_worker }
 }
 
 test "the page fills the cells itself if no worker can be started" with Background = NoWorker {} {

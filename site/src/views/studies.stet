@@ -1,39 +1,42 @@
 // The closer looks that are under the maps, one at a time.
 import widgets/tabs
 import ../state/playback
+import ./many_evenings { ManyEvenings }
 import ./passenger_log { PassengerLog }
 import ./pool_inspector { PoolInspector }
 import ./settings_map { SettingsMap }
 
-table Study  | label: Str {
+table Tab    | label: Str {
   settings   | "When does waiting help?"
+  evenings   | "Over many evenings"
   pool       | "Inside a pool"
   passengers | "Every passenger"
 }
 
 pub view Studies() {
-  var shown = Study.settings
+  var shown = Tab.settings
 
-  fn show(study: Study) {
-    @shown = study
+  fn show(tab: Tab) {
+    @shown = tab
 
     // While the hour plays, pools go by too fast to read.
-    if study == :pool { playback.pause() }
+    if tab == :pool { playback.pause() }
   }
 
   <section class="panel studies" aria-label="A closer look">
     <tabs.Tabs
       id="studies"
       aria-label="A closer look"
-      items={Study.all}
+      items={Tab.all}
       selected={@shown}
       on.select={show(value)}
     >
-      view label(study) { {study.label} }
+      view label(tab) { {tab.label} }
     </tabs.Tabs>
     <tabs.Panel id="studies">
       match @shown {
         :settings => <SettingsMap/>
+        :evenings => <ManyEvenings/>
         :pool => <PoolInspector/>
         :passengers => <PassengerLog/>
       }

@@ -37,6 +37,18 @@ pub fn trips_against(trips: Int, other: Int) -> Text {
   "{(trips - other).abs().with_noun("{word} trip", "{word} trips")} than"
 }
 
+// Names days that are in a row, where day 1 follows the last of the year.
+pub fn days(numbers: [Int]) -> Text {
+  new_year = numbers.find(1) else 0
+  spans = [numbers[..new_year], numbers[new_year..]].filter_map(span)
+  "{if numbers.size == 1 { "day" } else { "days" }} {spans.join(" and ")}"
+}
+
+fn span(numbers: [Int]) -> Text? {
+  (first, last) = (try numbers.first(), try numbers.last())
+  if first == last { "{first}" } else { "{first} to {last}" }
+}
+
 pub fn fleet_summary(fleet: Fleet) -> Text {
   busy = fleet.size - fleet.free()
   who = if fleet.free() == 0 { "All {busy} riders" } else { "{busy} of {fleet.size} riders" }
@@ -49,6 +61,8 @@ expect distance(999) == "999 m" and distance(1460) == "1.5 km" and minutes(65) =
 expect signed(1200) == "+1,200" and signed(-3) == "−3" and signed(0) == "0"
 expect trips_against(5, 4) == "1 more trip than" and trips_against(2, 4) == "2 fewer trips than"
 expect trips_against(4, 4) == "as many trips as"
+expect days([1]) == "day 1" and days([1, 2, 3]) == "days 1 to 3" and days([8, 9]) == "days 8 to 9"
+expect days([365, 1]) == "days 365 and 1" and days([364, 365, 1, 2]) == "days 364 to 365 and 1 to 2"
 
 expect fleet_summary(Fleet { size: 9, carrying: 2, driving_empty: 7 })
   == "All 9 riders busy, but only 2 with a passenger"

@@ -1,0 +1,62 @@
+// Runs a study of many evenings, and shows what it has found so far.
+import browser
+import icons { Icon }
+import ../report/study { Length, Study, lengths }
+import ../report/study_file
+import ../state/experiment
+import ../state/studying
+import ./words
+
+var length: Length = 10
+
+fn download() {
+  study = studying.study else return
+  if study.evenings.is_empty() { return }
+  name = "{study.first.storm.name}-{study.first.fleet_size}-riders-from-day-{study.first.day}.csv"
+  Files.download(File([study_file.text(study.evenings)], name))
+}
+
+fn progress(study: Study) -> Text {
+  finished = "{study.evenings.size} of {study.length} evenings finished"
+  days = words.days(study.evenings.map(results => results.scenario.day))
+  stage = if study.is_finished() {
+    ""
+  } else if studying.is_running {
+    " Running…"
+  } else {
+    " Stopped."
+  }
+
+  if study.evenings.is_empty() { "{finished}.{stage}" } else { "{finished}: {days}.{stage}" }
+}
+
+pub view ManyEvenings() {
+  live evenings = studying.study?.evenings else []
+
+  <div class="many-evenings">
+    <div class="toolbar">
+      <div class="segmented" role="group" aria-label="How many evenings">
+        for choice in lengths {
+          <button aria-pressed={choice == @length} on.click={@length = choice}>
+            "{choice} evenings"
+          </button>
+        }
+      </div>
+      <button class="primary" on.click={studying.run(@length)}>"Run"</button>
+      // A button that's only marked as disabled keeps the keyboard's focus.
+      <button aria-disabled={not studying.is_running} on.click={studying.stop()}>"Stop"</button>
+      <button aria-disabled={@evenings.is_empty()} on.click={download()}>
+        <Icon name={icons.download}/>"Download"
+      </button>
+    </div>
+    <p class="progress" role="status">
+      if studying.study is some(study) {
+        <b>"{study.first.storm.label}, {study.first.fleet_size} riders."</b>
+        " {progress(study)}"
+      } else {
+        "One evening can't choose a setting. Run tries nearest rider and every setting on {@length}"
+        " evenings from day {experiment.scenario.day}, with the chosen weather and fleet."
+      }
+    </p>
+  </div>
+}
