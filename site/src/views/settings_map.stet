@@ -1,14 +1,14 @@
 // A heat map of completed trips under every setting, and a few sentences on what it shows.
-import ../dispatch/policy { Settings, no_limit, radii, windows }
 import ../report/sweep { Trial }
 import ../state/experiment
 import ../state/trials
+import ./settings_grid { Baseline, BaselineChoice, GridCell, PendingCell, SettingsGrid }
 import ./words
 
-// A cell's color is at its strongest for a difference of `full_color` trips.
-table Baseline  | label: Str             | full_color: F64 {
-  no_wait       | "Same radius, no wait" | 80.0
-  nearest_rider | "Nearest rider"        | 450.0
+// A cell's color is at its strongest for a difference of this many trips.
+table full_color(against: Baseline) -> F64 {
+  :no_wait       => 80.0
+  :nearest_rider => 450.0
 }
 
 var baseline = Baseline.no_wait
@@ -20,44 +20,19 @@ fn difference(trial: Trial) -> Int {
   }
 }
 
-fn describe(settings: Settings) -> Text {
-  radius = if settings.radius == no_limit { "no radius" } else { words.distance(settings.radius) }
-  "{radius}, {words.window(settings.window).lower_ascii()}"
-}
-
 pub view SettingsMap() {
   <div class="settings-map">
     <div class="heat">
-      <div class="baseline">
-        "Compare with"
-        <div class="segmented" role="group" aria-label="Compare with">
-          for choice in Baseline.all {
-            <button aria-pressed={choice == @baseline} on.click={@baseline = choice}>
-              {choice.label}
-            </button>
-          }
-        </div>
-      </div>
-      <div
-        class="cells"
-        role="group"
-        aria-label="Completed trips"
-        aria-busy={not trials.is_complete}
-      >
-        <span class="axis">"Radius"</span>
-        for window in windows { <span class="axis">{words.window(window)}</span> }
-        for radius in radii {
-          <span class="axis">{words.radius(radius)}</span>
-          for window in windows {
-            if trials.done.first_where(trial => trial.settings == Settings { radius, window })
-                is some(trial) {
-              <Cell trial={trial}/>
-            } else {
-              <span class="pending"></span>
-            }
+      <BaselineChoice baseline={edit @baseline}/>
+      <SettingsGrid aria-label="Completed trips" aria-busy={not trials.is_complete}>
+        view cell(settings) {
+          if trials.done.first_where(trial => trial.settings == settings) is some(trial) {
+            <Cell trial={trial}/>
+          } else {
+            <PendingCell/>
           }
         }
-      </div>
+      </SettingsGrid>
     </div>
     <div class="findings">
       <p>
@@ -75,18 +50,15 @@ pub view SettingsMap() {
 
 view Cell(trial: Trial) {
   live change = difference(trial)
-  live strength = min(F64(@change.abs()) / @baseline.full_color, 1.0) * 0.6
 
-  <button
-    class="plain cell"
-    aria-label="{describe(trial.settings)}: {trial.completed} trips"
-    aria-pressed={trial.settings == experiment.settings}
-    on.click={experiment.tune(trial.settings)}
+  <GridCell
+    settings={trial.settings}
+    gain={F64(@change) / full_color(@baseline)}
+    aria-label="{words.setting(trial.settings)}: {trial.completed} trips"
   >
-    <span class="tint" class.worse={@change < 0} style.opacity={@strength}></span>
     <b>{trial.completed.with_commas()}</b>
     <small>{words.signed(@change)}</small>
-  </button>
+  </GridCell>
 }
 
 view Findings() {
@@ -128,7 +100,7 @@ view Finding(title: Str, trial: Trial, children: view(), ...div) {
     <h3>
       "{title}: "
       <button class="link" on.click={experiment.tune(trial.settings)}>
-        {describe(trial.settings)}
+        {words.setting(trial.settings)}
       </button>
     </h3>
     <p>children()</p>

@@ -1,5 +1,5 @@
 // How times, distances and outcomes are written.
-import ../dispatch/policy { Policy, no_limit }
+import ../dispatch/policy { Policy, Settings, no_limit }
 import ../report/tally { Fleet }
 
 // The time of day, for a second of the simulated hour.
@@ -19,6 +19,11 @@ pub fn radius(meters: Int) -> Text {
 
 pub fn window(seconds: Int) -> Text {
   if seconds == 1 { "No wait" } else { "{seconds} s" }
+}
+
+pub fn setting(settings: Settings) -> Text {
+  reach = if settings.radius == no_limit { "no radius" } else { distance(settings.radius) }
+  "{reach}, {window(settings.window).lower_ascii()}"
 }
 
 pub fn policy(policy: Policy) -> Text {
