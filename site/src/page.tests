@@ -68,6 +68,9 @@ pub fn run_for(tab: BrowserTab, evenings: Int) {
   wait(an_evening * evenings + 55ms)
 }
 
+// The cell of a setting, named as in "2.0 km, 10 s".
+pub fn cell_of(setting: Str) -> Text { css(".cell[aria-label^='{setting}:']") }
+
 pub data NoWorker {}
 
 pub NoWorker is Background {

@@ -1,13 +1,18 @@
 // Runs a study of many evenings, and shows what it has found so far.
 import browser
 import icons { Icon }
+import ../report/measures { Measure }
 import ../report/study { Length, Study, lengths }
 import ../report/study_file
 import ../state/experiment
 import ../state/studying
+import ./settings_grid { Baseline }
+import ./study_grid { StudyGrid }
 import ./words
 
 var length: Length = 10
+var measure = Measure.trips
+var baseline = Baseline.no_wait
 
 fn download() {
   study = studying.study else return
@@ -58,5 +63,8 @@ pub view ManyEvenings() {
         " evenings from day {experiment.scenario.day}, with the chosen weather and fleet."
       }
     </p>
+    if not @evenings.is_empty() {
+      <StudyGrid evenings={@evenings} measure={edit @measure} baseline={edit @baseline}/>
+    }
   </div>
 }

@@ -1,12 +1,19 @@
 // A grid with a cell for each radius and pool time, and the choice of what its cells are compared
 // with.
-import ../dispatch/policy { Settings, radii, windows }
+import ../dispatch/policy { Policy, Settings, radii, windows }
 import ../state/experiment
 import ./words
 
 pub table Baseline | label: Str {
   no_wait          | "Same radius, no wait"
   nearest_rider    | "Nearest rider"
+}
+
+pub fn Baseline.policy_for(self, settings: Settings) -> Policy {
+  match self {
+    :no_wait => :pooled(Settings { ..settings, window: 1 })
+    :nearest_rider => :nearest_rider
+  }
 }
 
 pub view BaselineChoice(edit baseline: Baseline) {

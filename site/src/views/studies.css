@@ -14,3 +14,7 @@
     white-space: normal;
   }
 }
+
+@media (max-width: 520px) {
+  .studies :global([role="tablist"]) { display: grid; grid-template-columns: 1fr 1fr; gap: 0; }
+}
