@@ -6,6 +6,7 @@ import ../report/study { Length, Study, lengths }
 import ../report/study_file
 import ../state/experiment
 import ../state/studying
+import ./recommendation { Recommendation }
 import ./settings_grid { Baseline }
 import ./study_grid { StudyGrid }
 import ./words
@@ -63,8 +64,13 @@ pub view ManyEvenings() {
         " evenings from day {experiment.scenario.day}, with the chosen weather and fleet."
       }
     </p>
-    if not @evenings.is_empty() {
-      <StudyGrid evenings={@evenings} measure={edit @measure} baseline={edit @baseline}/>
+    if studying.study is not none {
+      <div class="results">
+        if not @evenings.is_empty() {
+          <StudyGrid evenings={@evenings} measure={edit @measure} baseline={edit @baseline}/>
+        }
+        <Recommendation evenings={@evenings}/>
+      </div>
     }
   </div>
 }
