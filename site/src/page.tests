@@ -71,6 +71,10 @@ pub fn run_for(tab: BrowserTab, evenings: Int) {
 // The cell of a setting, named as in "2.0 km, 10 s".
 pub fn cell_of(setting: Str) -> Text { css(".cell[aria-label^='{setting}:']") }
 
+pub fn choose_measure(tab: BrowserTab, label: Str) {
+  tab.click(css(".measures button", text: label))
+}
+
 pub data NoWorker {}
 
 pub NoWorker is Background {

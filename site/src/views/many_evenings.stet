@@ -6,6 +6,7 @@ import ../report/study { Length, Study, lengths }
 import ../report/study_file
 import ../state/experiment
 import ../state/studying
+import ./day_by_day { DayByDay }
 import ./recommendation { Recommendation }
 import ./settings_grid { Baseline }
 import ./study_grid { StudyGrid }
@@ -71,6 +72,9 @@ pub view ManyEvenings() {
         }
         <Recommendation evenings={@evenings}/>
       </div>
+    }
+    if not @evenings.is_empty() {
+      <DayByDay evenings={@evenings} measure={@measure} baseline={@baseline}/>
     }
   </div>
 }

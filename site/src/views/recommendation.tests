@@ -1,5 +1,5 @@
 import test_tabs { BrowserTab, css, wait }
-import ../page { an_evening, open_evenings, run_for, text_of }
+import ../page { an_evening, choose_measure, open_evenings, run_for, text_of }
 
 with test_tabs
 
@@ -32,7 +32,7 @@ test "ten downpours give the ticket's recommendation at each limit, without runn
 
   // The grid's choices and a visit to another tab have no bearing on it.
   tab.type(limit_field, "102")
-  tab.click(css(".measures button", text: "Cancellations"))
+  choose_measure(tab, "Cancellations")
   tab.click("Every passenger")
   tab.click("Over many evenings")
   expect advised(tab) == "1.0 km, no wait|1.0 km, 5 s" and text_of(tab, ".mistake") == ""

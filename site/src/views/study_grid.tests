@@ -1,5 +1,5 @@
 import test_tabs { BrowserTab, css, wait }
-import ../page { an_evening, cell_of, open_evenings, run_for, text_of }
+import ../page { an_evening, cell_of, choose_measure, open_evenings, run_for, text_of }
 
 with test_tabs
 
@@ -33,12 +33,12 @@ test "ten downpours show the ticket's cells, for each measure and baseline" {
   expect drawn(tab, "400 m, no wait") == "836.9 +16.5"
 
   tab.click("Same radius, no wait")
-  tab.click("Cancellations")
+  choose_measure(tab, "Cancellations")
   expect drawn(tab, "no radius, 30 s") == "135.3 −33.0 better"
   expect not is_tinted_worse(tab, "no radius, 30 s")
-  tab.click("Empty driving")
+  choose_measure(tab, "Empty driving")
   expect drawn(tab, "1.5 km, 10 s") == "760.5 −27.4 better"
-  tab.click("Passenger's wait")
+  choose_measure(tab, "Passenger's wait")
   expect drawn(tab, "1.0 km, 5 s") == "74.5 +2.0" and is_tinted_worse(tab, "1.0 km, 5 s")
 }
 

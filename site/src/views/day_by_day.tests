@@ -1,0 +1,55 @@
+import test_tabs { BrowserTab, css, wait }
+import ../page { an_evening, cell_of, choose_measure, open_evenings, run_for, text_of }
+
+with test_tabs
+
+fn days(tab: BrowserTab) -> Text { text_of(tab, ".day-by-day tbody tr > :first-child") }
+
+test "a picked setting's evenings are listed, and Watch puts one on the maps" {
+  set_time_limit(300s)
+  tab = open_evenings()
+  run_for(tab, 10)
+  expect text_of(tab, ".standing")
+    == "On completed trips, against the same radius with no wait, it was better on 8 evenings,"
+      + " worse on 2 and tied on 0."
+
+  tab.click(cell_of("no radius, 30 s"))
+  choose_measure(tab, "Cancellations")
+  expect text_of(tab, ".day-by-day h3") == "Day by day: no radius, 30 s"
+  expect text_of(tab, ".standing").ends_with("better on 9 evenings, worse on 0 and tied on 1.")
+  tab.click(css(".baseline button", text: "Nearest rider"))
+  expect text_of(tab, ".standing")
+    .starts_with("On cancellations, against nearest rider, it was better on 10 evenings")
+  expect text_of(tab, ".day-by-day tbody tr:nth-child(7) > *")
+    == "Day 7|1,138 vs 823|167 vs 448|916 km vs 1,644 km|129 s vs 194 s|Watch"
+
+  tab.type("Time", "2100")
+  tab.click("Watch day 7")
+  expect tab.value("Day") == "7" and tab.address().contains("&day=7&")
+  expect text_of(tab, ".clock b") == "17:35:00" and tab.is_focused("Play")
+  tab.type("Time", "3600")
+  expect text_of(tab, ".completed dt + dd") == "823|1,138"
+  expect text_of(tab, ".cancellations dt + dd") == "448|167"
+  expect text_of(tab, ".empty-driving dt + dd") == "1,644 km|916 km"
+  expect text_of(tab, ".progress").ends_with("days 1 to 10.")
+  expect tab.count(css(".day-by-day tbody tr")) == 10
+}
+
+test "the rows are the finished evenings in the study's order, and follow the sliders" {
+  set_time_limit(300s)
+  tab = open_evenings()
+  tab.type("Day", "365")
+  run_for(tab, 1)
+  expect days(tab) == "Day 365"
+
+  // Watching a day doesn't disturb a study that's still running.
+  tab.click("Another day")
+  tab.click("Watch day 365")
+  wait(an_evening)
+  expect days(tab) == "Day 365|Day 1"
+
+  tab.type("Pickup radius", "0")
+  tab.type("Pool requests for", "0")
+  expect text_of(tab, ".day-by-day tbody tr:nth-child(2) b") == "853|447|174 km|34 s"
+  expect text_of(tab, ".standing").ends_with("better on 0 evenings, worse on 0 and tied on 2.")
+}
