@@ -9,8 +9,5 @@ h3 { margin: 0 0 0.15rem; font-size: 1rem; }
 h3 button { font: inherit; }
 ol { display: flex; flex-wrap: wrap; gap: 0.3rem 1.2rem; margin: 0.3rem 0 0; padding: 0; list-style: none; }
 
-table { width: 100%; margin-top: 0.3rem; font-variant-numeric: tabular-nums; }
-th, td { height: auto; padding: 0.3rem 0 0.3rem 0.5rem; text-align: end; white-space: normal; }
-td { white-space: nowrap; }
-th { color: var(--policy, var(--muted-foreground)); }
-th:first-child { padding-left: 0; font-weight: 400; text-align: start; }
+.best :global(:is(th, td)) { height: auto; padding: 0.3rem 0 0.3rem 0.4rem; white-space: normal; }
+.best :global(:is(th, td):first-child) { padding-left: 0; }

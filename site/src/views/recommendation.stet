@@ -1,4 +1,6 @@
 // The setting that a study recommends, within the wait that the analyst will accept.
+import fields
+import extra/data_table { column }
 import ../dispatch/policy { Policy, Settings }
 import ../report/advice { Advice, Limit }
 import ../report/measures { Measure }
@@ -45,7 +47,23 @@ pub view Recommendation(evenings: List<Results>) {
   </div>
 }
 
+data Means { measure: Text, best: Text, nearest: Text }
+Means is fields.Fields
+
 view Best(evenings: List<Results>, best: Settings) {
+  live rows = Measure.all.map(measure => Means {
+    measure: measure.label,
+    best: mean(:pooled(best), measure),
+    nearest: mean(:nearest_rider, measure),
+  })
+
+  live columns = [
+    column("measure", "Mean", sortable: false),
+    column("best", "This setting", sortable: false, numeric: true),
+    column("nearest", "Nearest rider", sortable: false, numeric: true),
+  ]
+  live table = data_table.table(@rows, row => row.measure, @columns)
+
   fn mean(policy: Policy, measure: Measure) -> Text {
     "{words.mean(total(evenings, policy, measure), evenings.size)}{measure.unit}"
   }
@@ -53,24 +71,7 @@ view Best(evenings: List<Results>, best: Settings) {
   <div class="best">
     <h3 aria-live="polite">"Recommended: "<SettingLink settings={best}/></h3>
     <p>"It has the most mean trips of the settings within your limit."</p>
-    <table aria-label="The recommended setting's means">
-      <thead>
-        <tr>
-          <th scope="col">"Mean"</th>
-          <th scope="col" class="pooled">"This setting"</th>
-          <th scope="col" class="nearest">"Nearest rider"</th>
-        </tr>
-      </thead>
-      <tbody>
-        for measure in Measure.all {
-          <tr>
-            <th scope="row">{measure.label}</th>
-            <td>{mean(:pooled(best), measure)}</td>
-            <td>{mean(:nearest_rider, measure)}</td>
-          </tr>
-        }
-      </tbody>
-    </table>
+    <data_table.Table table={@table} label="The recommended setting's means" cards={false}/>
   </div>
 }
 

@@ -15,7 +15,7 @@ test "ten downpours give the ticket's recommendation at each limit, without runn
   finished = text_of(tab, ".progress")
   expect advised(tab) == "1.5 km, no wait|1.5 km, 10 s|1.5 km, 5 s"
   expect text_of(tab, ".best h3") == "Recommended: 1.5 km, no wait"
-  expect text_of(tab, ".best tbody th")
+  expect text_of(tab, ".best tbody tr > :first-child")
     == "Completed trips|Cancellations|Empty driving|Passenger's wait"
   expect text_of(tab, ".best td:nth-child(2)") == "1,189.9|91.9|787.9 km|102.9 s"
   expect text_of(tab, ".best td:nth-child(3)") == "820.4|408.8|1,711.7 km|193.8 s"
@@ -58,5 +58,5 @@ test "round the year's end, there's no recommendation until the fifth evening" {
   expect text_of(tab, ".progress")
     == "Monsoon, 220 riders. 5 of 5 evenings finished: days 363 to 365 and 1 to 2."
   expect text_of(tab, ".best button") == "1.0 km, 5 s" and tab.count(css(".why-not")) == 0
-  expect tab.texts(css(".best td"))[0] == "1,437.0"
+  expect tab.texts(css(".best td:nth-child(2)"))[0] == "1,437.0"
 }
