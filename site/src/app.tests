@@ -1,5 +1,7 @@
 import test_tabs { BrowserTab, css, open_tab, wait }
-import ./page { open_at, path_of, text_of }
+import ./page {
+  an_evening, cell_of, choose_measure, open_at, open_evenings, path_of, run_for, text_of,
+}
 
 with test_tabs
 
@@ -80,7 +82,12 @@ test "every part fits a phone" {
   tab = open_at(2100)
   tab.resize(360, 780)
   wait(1s)
-  for study in ["When does waiting help?", "Inside a pool", "Every passenger"] {
+  for study in [
+    "When does waiting help?",
+    "Over many evenings",
+    "Inside a pool",
+    "Every passenger",
+  ] {
     tab.click(study)
     expect not tab.overflows_horizontally(css("html"))
   }
@@ -132,4 +139,57 @@ test "every control is in sight as the keyboard goes back up the page" {
     tab.press("shift+tab")
     expect is_focus_in_sight(tab, down)
   }
+}
+
+test "a study's widest figures fit their cells, from a small phone to a desk" {
+  set_time_limit(300s)
+  tab = open_evenings()
+  run_for(tab, 5)
+  tab.click("Stop")
+  choose_measure(tab, "Empty driving")
+  tab.click("Nearest rider")
+  expect text_of(tab, ".cell small").starts_with("−1,605.6") and tab.count(css(".cell .mark")) == 49
+  for across in [320, 360, 540, 710, 810, 1110, 1310, 1440] {
+    tab.resize(across, 800)
+    expect not tab.overflows_horizontally(css("html"))
+    cells = tab.bounding_boxes(css(".cell"))
+    for part in ["b", "small", ".mark"] {
+      for i, box in tab.bounding_boxes(css(".cell {part}")) {
+        expect cells[i].x <= box.x and box.x + box.width <= cells[i].x + cells[i].width
+        expect cells[i].y <= box.y and box.y + box.height <= cells[i].y + cells[i].height
+      }
+    }
+  }
+}
+
+fn tab_to(tab: BrowserTab, target: Str, window_height: Int) {
+  while not tab.is_focused(target) {
+    tab.press("tab")
+    expect is_focus_in_sight(tab, window_height)
+  }
+}
+
+test "a study can be run, stopped, saved and watched by keyboard, with the focus in sight" {
+  set_time_limit(300s)
+  (across, down) = each((1280, 720), (360, 640))
+  tab = open_at(0)
+  tab.resize(across, down)
+  tab.press_in("When does waiting help?", "right")
+  tab_to(tab, "Run", down)
+  tab.press("enter")
+  tab_to(tab, "Stop", down)
+  wait(an_evening + 55ms)
+  tab.press("space")
+  expect tab.is_focused("Stop") and text_of(tab, ".progress").ends_with("day 1. Stopped.")
+  tab_to(tab, "Download", down)
+  tab.press("enter")
+  expect tab.downloads().size == 1
+
+  tab_to(tab, cell_of("700 m, 5 s"), down)
+  tab.press("enter")
+  tab_to(tab, "Watch day 1", down)
+  tab.press("enter")
+  wait(200ms)
+  expect is_focus_in_sight(tab, down) and text_of(tab, ".dispatch .slider b") == "700 m|5 s"
+  expect 0.0 < tab.bounding_box(css(".policies")).y < F64(down)
 }

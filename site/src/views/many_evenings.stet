@@ -42,10 +42,15 @@ pub view ManyEvenings() {
 
   <div class="many-evenings">
     <div class="toolbar">
+      "Evenings"
       <div class="segmented" role="group" aria-label="How many evenings">
         for choice in lengths {
-          <button aria-pressed={choice == @length} on.click={@length = choice}>
-            "{choice} evenings"
+          <button
+            aria-label="{choice} evenings"
+            aria-pressed={choice == @length}
+            on.click={@length = choice}
+          >
+            "{choice}"
           </button>
         }
       </div>

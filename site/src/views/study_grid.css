@@ -16,7 +16,7 @@
 small .mark { margin-left: 0.3em; }
 
 /* A mean is too wide for a phone's cell unless each radius is named above its row. */
-@media (max-width: 520px) {
+@media (max-width: 700px) {
   .measures { display: grid; grid-template-columns: 1fr 1fr; height: auto; }
   .study-grid .means { grid-template-columns: repeat(7, minmax(0, 1fr)); gap: 2px; }
   .study-grid .means > :global(.axis:nth-child(8n + 1)) { grid-column: 1 / -1; justify-self: start; }
