@@ -40,6 +40,15 @@ h3 { margin: 0; font-size: 1.1rem; }
 li.solved::before, td.solved { background: var(--pooled); color: #120b2e; font-weight: 650; }
 li.in-order::before, td.in-order { outline: 1.5px dashed white; outline-offset: -1.5px; }
 
+.more {
+  display: flex;
+  flex-wrap: wrap;
+  justify-content: end;
+  gap: 0 1rem;
+  margin: 0 0 -0.5rem;
+  font-weight: 600;
+}
+.more span { display: flex; align-items: center; gap: 0.3rem; }
 .matrix { position: relative; max-height: 16rem; overflow: auto; }
 table {
   width: auto;

@@ -1,4 +1,5 @@
 // The latest pool, as a map and as the table of pickup times that was solved.
+import browser
 import icons { Icon }
 import ../matching/pool { Plan }
 import ../report/pool_study { Outcome, PoolStudy }
@@ -92,10 +93,42 @@ view PoolMap(study: PoolStudy) {
 }
 
 view Matrix(study: PoolStudy) {
+  var is_too_wide = false
+  var is_too_tall = false
+
   live passengers = study.reachable_passengers()
   live riders = study.notable_riders()
 
-  <div class="matrix" tabindex="0" role="region" aria-label="Pickup times">
+  // Many browsers hide their scroll bars, so the page has to say that the table is cut off.
+  fn watch_fit(box: HTMLElement) {
+    observer = ResizeObserver(_ => {
+      @is_too_wide = box.scroll_width > box.client_width
+      @is_too_tall = box.scroll_height > box.client_height
+    })
+
+    observer.observe(box)
+    observer.observe(box.first_element_child else panic("the box holds the table"))
+  }
+
+  if @is_too_wide or @is_too_tall {
+    <p class="more">
+      if @is_too_wide {
+        <span>
+          "Scroll sideways for all {@passengers.size} passengers "<Icon name={icons.arrow_right}/>
+        </span>
+      }
+      if @is_too_tall {
+        <span>"Scroll down for all {@riders.size} riders "<Icon name={icons.arrow_down}/></span>
+      }
+    </p>
+  }
+  <div
+    class="matrix"
+    tabindex="0"
+    role="region"
+    aria-label="Pickup times"
+    on.mount={watch_fit(element)}
+  >
     <table>
       <thead>
         <tr>

@@ -1,4 +1,4 @@
-import test_tabs { BrowserTab, css, open_tab }
+import test_tabs { BrowserTab, css, open_tab, wait }
 import ../page { open_at, path_of, pooled, run_of, text_of, usual }
 import ../world/city { City }
 import ../world/streets { Corner }
@@ -137,4 +137,36 @@ test "a pool with no match doesn't promise the next one to someone who gives up 
   tab.type("Pickup radius", "0")
   tab.click("Inside a pool")
   expect text_of(tab, ".nothing").ends_with("stays for the next, unless they give up first.")
+}
+
+test "the table says so when two of the seven matches are out of sight" {
+  set_time_limit(120s)
+  tab = open_at(2100)
+  tab.resize(1440, 900)
+  tab.click("Inside a pool")
+  wait(100ms)
+  box = tab.bounding_box(css(".matrix"))
+  expect tab.bounding_boxes(css("td.solved")).count(cell => not cell.overlaps(box)) == 2
+  expect text_of(tab, ".more span") == "Scroll sideways for all 13 passengers"
+}
+
+test "the table says that there's more just when it's cut off, as the pool or the window changes" {
+  set_time_limit(300s)
+  tab = open_at(0)
+  tab.click("Inside a pool")
+  var seen = Set<(Bool, Bool)>()
+  for across in [1440, 360] {
+    tab.resize(across, 900)
+    for second in [10, 20, 300, 900, 1500, 2100] {
+      tab.type("Time", "{second}")
+      wait(100ms)
+      (box, all) = (tab.bounding_box(css(".matrix")), tab.bounding_box(css(".matrix table")))
+      (is_wider, is_taller) = (all.width > box.width + 0.5, all.height > box.height + 0.5)
+      expect text_of(tab, ".more").contains("Scroll sideways") == is_wider
+      expect text_of(tab, ".more").contains("Scroll down") == is_taller
+      _ = seen.add((is_wider, is_taller))
+    }
+  }
+
+  expect seen.size == 4
 }
