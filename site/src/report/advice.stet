@@ -20,12 +20,14 @@ spec fn trips(evenings: [Results], settings: Settings) -> Int {
   evenings.sum(results => results.under(:pooled(settings)).trips)
 }
 
-// The setting is on offer, and its exact mean wait is at most the limit.
+// The setting's exact mean wait is at most the limit.
+spec fn meets(evenings: [Results], limit: Limit, settings: Settings) -> Bool {
+  :seconds(longest) = limit else return true
+  evenings.sum(results => results.under(:pooled(settings)).wait) <= longest * evenings.size
+}
+
 spec fn is_allowed(evenings: [Results], limit: Limit, settings: Settings) -> Bool {
-  offered.has(settings)
-    and if limit is :seconds(longest) {
-      evenings.sum(results => results.under(:pooled(settings)).wait) <= longest * evenings.size
-    }
+  offered.has(settings) and meets(evenings, limit, settings)
 }
 
 // More trips come first, then the shorter pool time, and then the smaller radius.
@@ -35,6 +37,12 @@ spec fn comes_before(evenings: [Results], one: Settings, other: Settings) -> Boo
   }
 
   if one.window != other.window { one.window < other.window } else { one.radius < other.radius }
+}
+
+spec fn are_ranked(evenings: [Results], listed: [Settings]) -> Bool {
+  every later in 0..listed.size {
+    every earlier in 0..later { not comes_before(evenings, listed[later], listed[earlier]) }
+  }
 }
 
 spec fn steadily_beats(evenings: [Results], one: Settings, other: Settings) -> Bool {
@@ -65,24 +73,55 @@ pub fn Advice.of(evenings: [Results], limit: Limit) -> Advice {
     }
   }
 
-  claim if result is :recommended(_, others) {
-    every later in 0..others.size {
-      every earlier in 0..later { not comes_before(evenings, others[later], others[earlier]) }
-    }
-  }
+  claim if result is :recommended(_, others) { are_ranked(evenings, others) }
 
   if evenings.size < fewest_to_judge { return :too_few_evenings }
-  ranked = offered
-    .filter(settings => is_within(evenings, limit, settings))
-    .sorted_by(it => (-total(evenings, :pooled(it), :trips), it.window, it.radius))
+  ranked = rank(evenings, within(evenings, limit))
   best = ranked.first() else return :none_within_limit
-  :recommended(best, ranked.filter(other => {
-    other != best
-      and Standing.of(evenings, :pooled(best), :pooled(other), :trips).mark() != some(:better)
-  }))
+  :recommended(best, keeping_up(evenings, ranked, best))
+}
+
+fn within(evenings: [Results], limit: Limit) -> List<Settings> {
+  claim every settings: Settings {
+    result.has(settings) == is_allowed(evenings, limit, settings)
+  }
+
+  offered.filter(settings => is_within(evenings, limit, settings))
 }
 
 fn is_within(evenings: [Results], limit: Limit, settings: Settings) -> Bool {
+  claim result == meets(evenings, limit, settings)
+
   :seconds(longest) = limit else return true
   total(evenings, :pooled(settings), :wait) <= Int(longest) * evenings.size
+}
+
+fn rank(evenings: [Results], choices: [Settings]) -> List<Settings> {
+  claim every settings: Settings { result.has(settings) == choices.has(settings) }
+  claim are_ranked(evenings, result)
+
+  choices.sorted_by(it => (-total_trips(evenings, it), it.window, it.radius))
+}
+
+fn total_trips(evenings: [Results], settings: Settings) -> Int {
+  claim result == trips(evenings, settings)
+
+  total(evenings, :pooled(settings), :trips)
+}
+
+fn keeping_up(evenings: [Results], ranked: [Settings], best: Settings) -> List<Settings> {
+  proved require evenings.size >= 5, are_ranked(evenings, ranked)
+  claim are_ranked(evenings, result)
+  claim every other: Settings {
+    result.has(other)
+      == (other != best and ranked.has(other) and not steadily_beats(evenings, best, other))
+  }
+
+  ranked.filter(other => other != best and keeps_up(evenings, other, best))
+}
+
+fn keeps_up(evenings: [Results], settings: Settings, best: Settings) -> Bool {
+  claim if evenings.size >= 5 { result == not steadily_beats(evenings, best, settings) }
+
+  Standing.of(evenings, :pooled(best), :pooled(settings), :trips).mark() != some(:better)
 }

@@ -44,7 +44,9 @@ pub type Study {
 }
   claim @evenings.size <= @length
   claim every days, results in @evenings { is_days_after(results.scenario, @first, days) }
-  claim every results in @evenings { results.is_whole() and are_as_shown(results) }
+  claim every results in @evenings {
+    are_as_shown(results) and every policy in policies { results.runs.has(policy) }
+  }
   claim is_days_after(@under_way.scenario, @first, @evenings.size) and are_as_shown(@under_way)
 
 // No evening weighs twice in a mean, even round the year's end.
