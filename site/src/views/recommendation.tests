@@ -22,6 +22,8 @@ test "ten downpours give the ticket's recommendation at each limit, without runn
 
   tab.type(limit_field, "103")
   expect advised(tab) == "1.5 km, no wait|1.5 km, 5 s"
+  tab.type(limit_field, "99999999999999999999")
+  expect advised(tab) == "1.5 km, no wait|1.5 km, 10 s|1.5 km, 5 s"
   tab.type(limit_field, "32")
   expect advised(tab) == "" and tab.is_visible("No setting has a mean wait within that limit.")
   for typed in ["1:30", "-5"] {
