@@ -36,8 +36,8 @@ It's written in Stet, whose pages are experimental. It has only been tried in Ch
   Zooming and panning don't change who's followed. The zoom buttons cover a few corners in the
   southeast, until you zoom in.
 - **When does waiting help?** runs the evening under all 49 settings. **Inside a pool** shows the
-  table of pickup times that was solved. **Every passenger** lists each request's two outcomes,
-  and is searched by number.
+  table of pickup times that was solved, and says when that has to be scrolled. **Every passenger**
+  lists each request's two outcomes, and is searched by number.
 
 The city and its numbers are made up, and were tuned so that a downpour just overloads the usual
 fleet. **How it works** on the page lists the assumptions. In this model, most of the gain over
@@ -50,7 +50,8 @@ This tab runs a *study*: nearest rider and all 49 settings, on 5, 10 or 20 days 
 chosen one, with the chosen weather and fleet. Day 1 follows 365.
 
 - **Run** replaces any earlier study, and **Stop** keeps the evenings that have finished. Changing
-  the weather or the fleet stops and clears it, and so does a reload. Nothing else does.
+  the weather or the fleet stops and clears it, and so does a reload. Nothing else does. An evening
+  takes under a second on a desktop.
 - Each run gives four whole numbers at 18:00: completed trips, cancellations, empty kilometers and
   **passenger's wait**. That's the mean seconds from asking to being picked up, among those picked up
   by 18:00, with halves rounded up. It isn't the console's "Average pickup", which starts at the match.
@@ -62,6 +63,8 @@ chosen one, with the chosen weather and fleet. Day 1 follows 365.
   **about as good** unless it's steadily better than them on trips. The limit is digits alone, or
   empty for none, and spaces round it are ignored.
 - With fewer than five finished evenings, there are no marks and no recommendation.
+- The measure, the baseline and the limit last until a reload, and aren't in the address. The
+  baseline is chosen apart from the heat map's.
 - **Watch** puts a day on the maps and scrolls up to them. It leaves the clock as it is.
 - **Download** saves the finished evenings as CSV. An empty radius is no limit, and a pool time of 0
   is no wait.
@@ -99,8 +102,23 @@ comparison's two runs are of the same one, with the same rain, streets and start
 (dispatch/comparison.stet). Each count in the heat map is of a run of its scenario's own evening
 (report/sweep.stet). That the page gives the maps and the heat map the same scenario is only tested.
 
+**A study covers the same whole evenings, each once, and their figures are the console's.** Its
+evenings are the days in a row from its first, with its weather and fleet. Each has nearest rider and
+every setting on offer, and a finished one never changes (report/study.stet). Each run's trips,
+cancellations and empty kilometers are the console's tally of that same run at 18:00, and its wait is
+the rounded mean of its ledger's (report/measures.stet). That every part of the tab, and the file, is
+drawn from those evenings is only tested.
+
+**No setting within the limit has more mean trips than the recommended one.** The recommended one is
+itself within the limit, and ties go as stated. There's one whenever five evenings have finished and
+any setting is within the limit. Those about as good are just the ones that the rule gives, in the
+same order (report/advice.stet). Reading the typed limit is only tested.
+
 These are proved too:
 
+- A study counts the evenings on which a setting was better and worse, and marks it just when either
+  is nine tenths of five or more (report/standing.stet). That the grid asks about the chosen measure
+  and baseline is only tested.
 - Nearest rider only passes over a rider who went to an earlier request, or for one whose pickup
   takes no more whole seconds.
 - Under either policy, a round never leaves a passenger waiting while a rider in their reach stands
@@ -131,6 +149,10 @@ run time.
   that the controls name, and that the chosen cell of the heat map agrees with the pooled side
   (state/). Page tests also change the evening while the heat map is being filled, and fill it with
   no worker.
+- A study's Run and Stop, its clearing, and that it finishes. A third `tested claim` checks that it
+  never outlasts its weather and fleet. Page tests change things in the middle of an evening, run it
+  with no worker, and use it by keyboard and at widths from 320 px.
+- The rounding of means, the CSV file and the typed day.
 - Whom a click picks. A test clicks every mark at generated moments. Others check that zooming keeps
   the passenger, that nothing else covers the maps, and that the keyboard's focus stays in sight.
 - What's drawn: the figures, maps, charts and sentences. Page tests read them back, and compare them
@@ -152,6 +174,6 @@ It's all in site/src. Only state/, views/ and app.stet have vars or views.
 | state/, views/ | The page |
 
 The page uses Stet's look, icons, tabs, dialog, zoomable, gestures and data_table. It leaves
-data_table for the heat map and for a pool's pickup times, since those are grids whose two axes are
-both data, and not rows to sort or filter. It leaves tooltips and shortcuts, since every control is
-labeled and works from the keyboard.
+data_table for the heat map, a study's grid and a pool's pickup times, since those are grids whose two
+axes are both data, and not rows to sort or filter. It leaves tooltips and shortcuts, since every
+control is labeled and works from the keyboard.
