@@ -52,10 +52,17 @@ chosen one, with the chosen weather and fleet. Day 1 follows 365.
 - **Run** replaces any earlier study, and **Stop** keeps the evenings that have finished. Changing
   the weather or the fleet stops and clears it, and so does a reload. Nothing else does. An evening
   takes under a second on a desktop.
+- **Add** takes its days as Run does, and puts them after the finished evenings, as often as you like.
+  It's off with no study, and while one is running. A stopped study's unfinished evenings are
+  forgotten.
+- **Add leaves out any day that has already finished,** and says which, since a day always gives the
+  same evening and would weigh twice. It takes no later days in their place: after days 1 to 10,
+  adding 5 from day 8 adds 11 and 12. So a study has at most the year's 365 evenings.
 - Each run gives four whole numbers at 18:00: completed trips, cancellations, empty kilometers and
   **passenger's wait**. That's the mean seconds from asking to being picked up, among those picked up
   by 18:00, with halves rounded up. It isn't the console's "Average pickup", which starts at the match.
 - Means have one decimal, with halves rounded away from zero, but exact values decide everything.
+  A difference that rounds to 0.0 has no sign.
 - A setting is **steadily better** than another if it's better on at least nine tenths of the finished
   evenings, and **steadily worse** likewise. A tie counts for neither.
 - The **recommendation** has the most mean trips among the settings whose mean wait is within your
@@ -66,8 +73,8 @@ chosen one, with the chosen weather and fleet. Day 1 follows 365.
 - The measure, the baseline and the limit last until a reload, and aren't in the address. The
   baseline is chosen apart from the heat map's.
 - **Watch** puts a day on the maps and scrolls up to them. It leaves the clock as it is.
-- **Download** saves the finished evenings as CSV. An empty radius is no limit, and a pool time of 0
-  is no wait.
+- **Download** saves the finished evenings as CSV, in a file that's named for the first one's day. An
+  empty radius is no limit, and a pool time of 0 is no wait.
 
 These must always hold:
 
@@ -75,6 +82,9 @@ These must always hold:
   weather and fleet that it names.
 - Each evening's figures are those of the run that the console shows for that day and setting.
 - No setting within the limit has more mean trips than the recommended one.
+- Adding never changes or drops an evening that had finished.
+- The same days in the same order give the same figures and the same file, whether they were run at
+  once or added.
 
 ## The rules, and what's proved
 
