@@ -52,16 +52,21 @@ pub fn trips_against(trips: Int, other: Int) -> Text {
   "{(trips - other).abs().with_noun("{word} trip", "{word} trips")} than"
 }
 
-// Names days that are in a row, where day 1 follows the last of the year.
+// Names days in the order given, joining those in a row, but not across the year's end.
 pub fn days(numbers: [Int]) -> Text {
-  new_year = numbers.find(1) else 0
-  spans = [numbers[..new_year], numbers[new_year..]].filter_map(span)
-  "{if numbers.size == 1 { "day" } else { "days" }} {spans.join(" and ")}"
+  var spans = List<Text>(), start = 0
+  for i, day in numbers {
+    if numbers.get(i + 1) == day + 1 { continue }
+    spans.push(if i == start { "{day}" } else { "{numbers[start]} to {day}" })
+    start = i + 1
+  }
+
+  "{if numbers.size == 1 { "day" } else { "days" }} {listed(spans)}"
 }
 
-fn span(numbers: [Int]) -> Text? {
-  (first, last) = (try numbers.first(), try numbers.last())
-  if first == last { "{first}" } else { "{first} to {last}" }
+fn listed(parts: [Text]) -> Text {
+  if parts.size < 2 { return parts.join("") }
+  "{parts[..parts.size - 1].join(", ")} and {parts[parts.size - 1]}"
 }
 
 pub fn fleet_summary(fleet: Fleet) -> Text {
@@ -81,6 +86,9 @@ expect trips_against(5, 4) == "1 more trip than" and trips_against(2, 4) == "2 f
 expect trips_against(4, 4) == "as many trips as"
 expect days([1]) == "day 1" and days([1, 2, 3]) == "days 1 to 3" and days([8, 9]) == "days 8 to 9"
 expect days([365, 1]) == "days 365 and 1" and days([364, 365, 1, 2]) == "days 364 to 365 and 1 to 2"
+expect days([1, 101, 102]) == "days 1 and 101 to 102" and days([3, 2, 1]) == "days 3, 2 and 1"
+expect days([8, 9, 10, 363, 364, 365, 1, 2]) == "days 8 to 10, 363 to 365 and 1 to 2"
+expect days([6, 7, 1, 2, 3, 4, 5]) == "days 6 to 7 and 1 to 5"
 
 expect fleet_summary(Fleet { size: 9, carrying: 2, driving_empty: 7 })
   == "All 9 riders busy, but only 2 with a passenger"
