@@ -36,13 +36,14 @@ pub fn signed(number: Int) -> Text {
 }
 
 // The mean of `count` numbers that add up to `total`, to one decimal, with halves away from zero.
-pub fn mean(total: Int, count: Int) -> Text {
-  tenths = total.abs().mul_div(10, count, :half_up) else panic("there's no mean of nothing")
-  "{if total < 0 { "−" } else { "" }}{(tenths / 10).with_commas()}.{tenths % 10}"
-}
+pub fn mean(total: Int, count: Int) -> Text { with_one_decimal(total, count, "") }
 
-pub fn signed_mean(total: Int, count: Int) -> Text {
-  "{if total > 0 { "+" } else { "" }}{mean(total, count)}"
+pub fn signed_mean(total: Int, count: Int) -> Text { with_one_decimal(total, count, "+") }
+
+fn with_one_decimal(total: Int, count: Int, plus: Str) -> Text {
+  tenths = total.abs().mul_div(10, count, :half_up) else panic("there's no mean of nothing")
+  if tenths == 0 { return "0.0" }
+  "{if total < 0 { "−" } else { plus }}{(tenths / 10).with_commas()}.{tenths % 10}"
 }
 
 // Says how one number of trips compares with another, as in "3 more trips than".
@@ -82,6 +83,7 @@ expect signed(1200) == "+1,200" and signed(-3) == "−3" and signed(0) == "0"
 expect mean(11_746, 10) == "1,174.6" and mean(19_999, 20) == "1,000.0" and mean(1, 3) == "0.3"
 expect signed_mean(45, 20) == "+2.3" and signed_mean(-45, 20) == "−2.3"
 expect signed_mean(-1, 20) == "−0.1" and signed_mean(0, 7) == "0.0"
+expect signed_mean(-1, 21) == "0.0" and signed_mean(1, 21) == "0.0"
 expect trips_against(5, 4) == "1 more trip than" and trips_against(2, 4) == "2 fewer trips than"
 expect trips_against(4, 4) == "as many trips as"
 expect days([1]) == "day 1" and days([1, 2, 3]) == "days 1 to 3" and days([8, 9]) == "days 8 to 9"
