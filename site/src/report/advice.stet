@@ -93,7 +93,7 @@ fn is_within(evenings: [Results], limit: Limit, settings: Settings) -> Bool {
   claim result == meets(evenings, limit, settings)
 
   :seconds(longest) = limit else return true
-  total(evenings, :pooled(settings), :wait) <= Int(longest) * evenings.size
+  total(evenings, :pooled(settings), :wait) <= i128(longest) * evenings.size
 }
 
 fn rank(evenings: [Results], choices: [Settings]) -> List<Settings> {

@@ -50,6 +50,11 @@ test "a mean wait may equal the limit, but not pass it by a twentieth of a secon
   expect Advice.of(evenings, :seconds(59)) == :none_within_limit
 }
 
+test "the longest limit that can be typed allows any wait, over a whole year" {
+  evenings = made_up(365, (_, settings) => (if settings == at(700, 5) { 9 } else { 8 }, 60))
+  expect Advice.of(evenings, :seconds(Size.largest())) == :recommended(at(700, 5), [])
+}
+
 test "a limit is whole seconds, or empty" {
   expect Limit.read("") == some(:any_wait) and Limit.read(" ") == some(:any_wait)
   expect Limit.read("0") == some(:seconds(0)) and Limit.read(" 103 ") == some(:seconds(103))
