@@ -1,8 +1,9 @@
-// Nearest rider and every setting, on several evenings in a row.
+// Nearest rider and every setting, on several evenings.
 import ../dispatch/policy { Policy, offered }
 import ../dispatch/run { Run }
 import ../world/city { City }
-import ../world/evening { Evening, Scenario }
+import ../world/evening { Day, Evening, FleetSize, Scenario }
+import ../world/weather { Storm }
 import ./measures { Figures }
 
 // Nearest rider, and then the settings by radius and by pool time.
@@ -29,25 +30,42 @@ spec fn are_as_shown(results: Results) -> Bool {
   }
 }
 
-spec fn is_days_after(later: Scenario, first: Scenario, days: Int) -> Bool {
-  later.storm == first.storm
-    and later.fleet_size == first.fleet_size
-    and later.day == (first.day - 1 + days) % 365 + 1
+spec fn is_each_once(days: [Day]) -> Bool {
+  every later in 0..days.size {
+    every earlier in 0..later { days[earlier] != days[later] }
+  }
 }
 
-// The evening that's under way is private, so nothing can be shown of it until it's whole.
-pub type Study {
-  pub readonly first: Scenario,
-  pub readonly length: Length,
-  pub readonly evenings: List<Results>,
-  under_way: Results,
+// Day 1 follows the last of the year.
+pub fn days_from(first: Day, length: Length) -> List<Day> {
+  claim result.size == length and is_each_once(result)
+  claim every i, day in result {
+    day == if first + i <= 365 { first + i } else { first + i - 365 }
+  }
+
+  List.filled_by(length, i => (first - 1 + i) % 365 + 1)
 }
-  claim @evenings.size <= @length
-  claim every days, results in @evenings { is_days_after(results.scenario, @first, days) }
+
+// `days` are all that the study is to have, and `evenings` are of those that have finished. The
+// evening that's under way is private, so nothing can be shown of it until it's whole.
+pub type Study {
+  pub readonly storm: Storm,
+  pub readonly fleet_size: FleetSize,
+  pub readonly days: List<Day>,
+  pub readonly evenings: List<Results>,
+  under_way: Map<Policy, Figures> = Map(),
+}
+  claim @evenings.size <= @days.size and is_each_once(@days)
+  claim every i, results in @evenings {
+    results.scenario == Scenario { storm: @storm, fleet_size: @fleet_size, day: @days[i] }
+  }
   claim every results in @evenings {
     are_as_shown(results) and every policy in policies { results.runs.has(policy) }
   }
-  claim is_days_after(@under_way.scenario, @first, @evenings.size) and are_as_shown(@under_way)
+  claim if @days.get(@evenings.size) is some(day) {
+    scenario = Scenario { storm: @storm, fleet_size: @fleet_size, day }
+    are_as_shown(Results { scenario, runs: @under_way })
+  }
 
 // No evening weighs twice in a mean, even round the year's end.
 pub proof fn has_no_day_twice(study: Study, one: Size, other: Size) {
@@ -56,12 +74,14 @@ pub proof fn has_no_day_twice(study: Study, one: Size, other: Size) {
 }
 
 pub fn Study.new(first: Scenario, length: Length) -> Study {
-  claim result.first == first and result.length == length and result.evenings.is_empty()
+  claim result.storm == first.storm and result.fleet_size == first.fleet_size
+  claim result.days == days_from(first.day, length) and result.evenings.is_empty()
 
-  Study { first, length, evenings: [], under_way: Results { scenario: first } }
+  Scenario { storm, fleet_size, day } = first
+  Study { storm, fleet_size, days: days_from(day, length), evenings: [] }
 }
 
-pub fn Study.is_finished(self) -> Bool { @evenings.size == @length }
+pub fn Study.is_finished(self) -> Bool { @evenings.size == @days.size }
 
 // A step is kept short, since the page has to take it itself if there's no worker.
 const runs_in_a_step = 5
@@ -70,14 +90,15 @@ const runs_in_a_step = 5
 // again than to be sent a copy.
 pub fn Study.advanced(take self) -> Study {
   require not @is_finished()
-  claim result.first == old @first and result.length == old @length
+  claim result.storm == old @storm and result.fleet_size == old @fleet_size
+  claim result.days == old @days
   claim old @evenings.size <= result.evenings.size <= old @evenings.size + 1
-  claim every days, results in old @evenings { identical(result.evenings[days], results) }
+  claim every i, results in old @evenings { identical(result.evenings[i], results) }
 
-  results = with_more_runs(@under_way)
-  if not results.is_whole() { return Study { ..self, under_way: results } }
-  under_way = Results { scenario: results.scenario.next_day() }
-  Study { ..self, evenings: @evenings + [results], under_way }
+  scenario = Scenario { storm: @storm, fleet_size: @fleet_size, day: @days[@evenings.size] }
+  results = with_more_runs(Results { scenario, runs: @under_way })
+  if not results.is_whole() { return Study { ..self, under_way: results.runs } }
+  Study { ..self, evenings: @evenings + [results], under_way: Map() }
 }
 
 fn with_more_runs(so_far: Results) -> Results {

@@ -38,6 +38,6 @@ task forget_other_conditions {
 
 // A study never outlasts the weather and the fleet that it's of.
 tested claim if @study is some(shown) {
-  shown.first.storm == experiment.scenario.storm
-    and shown.first.fleet_size == experiment.scenario.fleet_size
+  shown.storm == experiment.scenario.storm
+    and shown.fleet_size == experiment.scenario.fleet_size
 }

@@ -18,13 +18,13 @@ var baseline = Baseline.no_wait
 
 fn download() {
   study = studying.study else return
-  if study.evenings.is_empty() { return }
-  name = "{study.first.storm.name}-{study.first.fleet_size}-riders-from-day-{study.first.day}.csv"
+  first = study.evenings.first() else return
+  name = "{study.storm.name}-{study.fleet_size}-riders-from-day-{first.scenario.day}.csv"
   Files.download(File([study_file.text(study.evenings)], name))
 }
 
 fn progress(study: Study) -> Text {
-  finished = "{study.evenings.size} of {study.length} evenings finished"
+  finished = "{study.evenings.size} of {study.days.size} evenings finished"
   days = words.days(study.evenings.map(results => results.scenario.day))
   stage = if study.is_finished() {
     ""
@@ -63,7 +63,7 @@ pub view ManyEvenings() {
     </div>
     <p class="progress" role="status">
       if studying.study is some(study) {
-        <b>"{study.first.storm.label}, {study.first.fleet_size} riders."</b>
+        <b>"{study.storm.label}, {study.fleet_size} riders."</b>
         " {progress(study)}"
       } else {
         "One evening can't choose a setting. Run tries nearest rider and every setting on {@length}"
