@@ -27,12 +27,13 @@ pub fn downpour_run(city: City, policy: Policy) -> Run {
   Run(city, Evening(city, Scenario { storm: :downpour, fleet_size: 160, day: 1 }), policy)
 }
 
-pub fn study_of(first: Scenario, length: Length) -> Study {
-  var study = Study(first, length)
+pub fn finished(take study: Study) -> Study {
   while not study.is_finished() { study = study.advanced() }
 
   study
 }
+
+pub fn study_of(first: Scenario, length: Length) -> Study { finished(Study(first, length)) }
 
 // The ticket's usual study, but with any number of evenings.
 pub fn downpours(length: Length) -> List<Results> {

@@ -53,6 +53,7 @@ pub type Study {
   pub readonly fleet_size: FleetSize,
   pub readonly days: List<Day>,
   pub readonly evenings: List<Results>,
+  pub readonly left_out: List<Day> = [],  // Those that it already had, when it was last added to.
   under_way: Map<Policy, Figures> = Map(),
 }
   claim @evenings.size <= @days.size and is_each_once(@days)
@@ -67,10 +68,22 @@ pub type Study {
     are_as_shown(Results { scenario, runs: @under_way })
   }
 
-// No evening weighs twice in a mean, even round the year's end.
+// No evening weighs twice in a mean, however the study was put together.
 pub proof fn has_no_day_twice(study: Study, one: Size, other: Size) {
   require one < other < study.evenings.size
   claim study.evenings[one].scenario.day != study.evenings[other].scenario.day
+}
+
+// A day's figures don't depend on whether it was run at once or added, or on what came before it.
+pub proof fn same_day_has_same_figures(one: Study, other: Study) {
+  require one.storm == other.storm and one.fleet_size == other.fleet_size
+  claim every ours in one.evenings {
+    every theirs in other.evenings {
+      if ours.scenario.day == theirs.scenario.day {
+        every policy in policies { ours.runs.get(policy) == theirs.runs.get(policy) }
+      }
+    }
+  }
 }
 
 pub fn Study.new(first: Scenario, length: Length) -> Study {
@@ -79,6 +92,28 @@ pub fn Study.new(first: Scenario, length: Length) -> Study {
 
   Scenario { storm, fleet_size, day } = first
   Study { storm, fleet_size, days: days_from(day, length), evenings: [] }
+}
+
+spec fn has_finished(study: Study, day: Day) -> Bool {
+  any results in study.evenings { results.scenario.day == day }
+}
+
+// The finished evenings, followed by the days from `first` that aren't among them.
+pub fn Study.extended(self, first: Day, length: Length) -> Study {
+  claim result.storm == @storm and result.fleet_size == @fleet_size
+  claim identical(result.evenings, @evenings)
+  claim result.days[@evenings.size..]
+    == days_from(first, length).filter(day => not has_finished(self, day))
+  claim result.left_out == days_from(first, length).filter(day => has_finished(self, day))
+
+  finished = @days[..@evenings.size]
+  asked = days_from(first, length)
+  Study {
+    ..self,
+    days: finished + asked.filter(day => not finished.has(day)),
+    left_out: asked.filter(day => finished.has(day)),
+    under_way: Map(),
+  }
 }
 
 pub fn Study.is_finished(self) -> Bool { @evenings.size == @days.size }

@@ -1,6 +1,6 @@
 import ../dispatch/comparison { Comparison }
 import ../dispatch/policy { Settings }
-import ./samples { study_of }
+import ./samples { finished, study_of }
 
 const monsoon = Scenario { storm: :monsoon, fleet_size: 220, day: 363 }
 
@@ -34,4 +34,35 @@ test "every figure is of the run that the console has for that day and setting" 
   for settings in offered {
     expect results.under(:pooled(settings)) == Figures.at_end(console.retuned(settings).pooled)
   }
+}
+
+fn after_steps(take study: Study, steps: Int) -> Study {
+  for _ in 0..steps { study = study.advanced() }
+
+  study
+}
+
+test "added evenings are those of one run, wherever the study had stopped" {
+  set_time_limit(120s)
+  (steps, next_day, length) = each((4, 363, 3), (10, 364, 2), (19, 364, 2))
+  stopped = after_steps(Study(monsoon, 5), steps)
+  expect finished(stopped.extended(next_day, length)).evenings == study_of(monsoon, 3).evenings
+}
+
+test "none of an unfinished evening's runs get into the day that's added in its place" {
+  set_time_limit(120s)
+  added = finished(after_steps(Study(monsoon, 5), 15).extended(101, 1))
+  expect added.days == [363, 101]
+  expect added.evenings[1] == study_of(Scenario { ..monsoon, day: 101 }, 1).evenings[0]
+}
+
+test "a day that has finished is left out, and one that was only planned isn't" {
+  set_time_limit(120s)
+  stopped = after_steps(Study(monsoon, 5), 25)
+  around = stopped.extended(361, 6)
+  expect around.days == [363, 364, 361, 362, 365, 1] and around.left_out == [363, 364]
+
+  nothing_new = stopped.extended(363, 2)
+  expect nothing_new.is_finished() and nothing_new.evenings == stopped.evenings
+  expect nothing_new.extended(365, 1).left_out.is_empty()
 }
