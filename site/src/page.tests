@@ -68,6 +68,13 @@ pub fn run_for(tab: BrowserTab, evenings: Int) {
   wait(an_evening * evenings + 55ms)
 }
 
+// Adds evenings from a day, and waits until it's halfway through the one after this many.
+pub fn add_for(tab: BrowserTab, day: Int, evenings: Int) {
+  tab.type("Day", "{day}")
+  tab.click("Add")
+  wait(an_evening * evenings + 55ms)
+}
+
 // The cell of a setting, named as in "2.0 km, 10 s".
 pub fn cell_of(setting: Str) -> Text { css(".cell[aria-label^='{setting}:']") }
 

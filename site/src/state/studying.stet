@@ -6,12 +6,19 @@ import ./experiment
 
 pub var study: Study? = none
 
-pub live is_running = run.running
+pub live is_running = finish.running
+pub live can_add = @study is not none and not @is_running
 
-pub action run(length: Length) {
+pub fn run(length: Length) { finish(Study(experiment.scenario, length)) }
+
+pub fn add(length: Length) {
+  if @can_add and @study is some(earlier) { finish(earlier.extended(experiment.scenario.day, length)) }
+}
+
+action finish(begun: Study) {
   restart if running
 
-  var so_far = Study(experiment.scenario, length)
+  var so_far = copy begun
   @study = so_far
   has_worker = await Background.start() is :started
   while not so_far.is_finished() {
@@ -27,7 +34,7 @@ pub action run(length: Length) {
   }
 }
 
-pub fn stop() { run.stop() }
+pub fn stop() { finish.stop() }
 
 task forget_other_conditions {
   restart on experiment.scenario.storm, experiment.scenario.fleet_size

@@ -1,5 +1,8 @@
-import test_tabs { BrowserTab, wait }
-import ../page { NoWorker, an_evening, open_evenings, run_for, text_of }
+import test_tabs { BrowserTab, css, wait }
+import ../page {
+  NoWorker, add_for, an_evening, cell_of, choose_measure, open_evenings, run_for, text_of,
+}
+import ../report/samples { downpours }
 import ../state/background { Background }
 
 with test_tabs
@@ -84,4 +87,143 @@ test "with no worker the page runs the study, and can stop it" with Background =
   wait(2s)
   expect status(tab) == "Downpour, 160 riders. 1 of 10 evenings finished: day 1. Stopped."
   expect download_lines(tab)[2] == "downpour,160,1,pooled,400,0,853,447,174,34"
+}
+
+test "the next five evenings, added, give the file of one run of ten" {
+  set_time_limit(300s)
+  tab = open_evenings()
+  tab.click("5 evenings")
+  run_for(tab, 5)
+  add_for(tab, 6, 5)
+  expect status(tab) == "Downpour, 160 riders. 10 of 10 evenings finished: days 1 to 10."
+  expect tab.name_of(cell_of("2.0 km, 10 s")) == "2.0 km, 10 s: 1,174.6, +2.0"
+  tab.click("Download")
+  expect tab.downloads()[0].text() == study_file.text(downpours(10))
+}
+
+test "other days are taken into the grid, its marks, the recommendation and the file" {
+  set_time_limit(300s)
+  tab = open_evenings()
+  run_for(tab, 10)
+  tab.type("Longest passenger's wait, in seconds", "102")
+  expect text_of(tab, ".best button") == "1.0 km, no wait"
+  expect tab.name_of(cell_of("3.0 km, 20 s")).ends_with("steadily better")
+  grid = text_of(tab, ".cell")
+  tab.click("5 evenings")
+  add_for(tab, 101, 0)
+  expect status(tab) == "Downpour, 160 riders. 10 of 15 evenings finished: days 1 to 10. Running…"
+  expect text_of(tab, ".cell") == grid
+
+  wait(an_evening * 5)
+  expect status(tab)
+    == "Downpour, 160 riders. 15 of 15 evenings finished: days 1 to 10 and 101 to 105."
+  expect tab.name_of(cell_of("2.0 km, 10 s")) == "2.0 km, 10 s: 1,180.4, +1.3"
+  tab.click(cell_of("no radius, 10 s"))
+  expect text_of(tab, ".standing").contains("better on 14 evenings")
+  expect tab.name_of(cell_of("no radius, 10 s")).ends_with("steadily better")
+  tab.click(cell_of("3.0 km, 20 s"))
+  expect text_of(tab, ".standing").contains("better on 13 evenings")
+  expect not tab.name_of(cell_of("3.0 km, 20 s")).contains("steadily")
+  expect text_of(tab, ".recommendation button") == "1.5 km, no wait"
+  expect tab.texts(css(".best td:nth-child(2)")) is ["1,196.7", _, _, "101.9 s"]
+  lines = download_lines(tab)
+  expect lines.size == 751 and lines[750] == "downpour,160,105,pooled,,60,1091,255,767,129"
+}
+
+test "days added round the year's end keep the study's order" {
+  set_time_limit(300s)
+  tab = open_evenings()
+  tab.click("Monsoon")
+  tab.type("Fleet", "7")
+  tab.type("Day", "8")
+  tab.click("5 evenings")
+  run_for(tab, 5)
+  expect text_of(tab, ".best button") == "1.0 km, no wait"
+  add_for(tab, 363, 5)
+  expect status(tab)
+    == "Monsoon, 220 riders. 10 of 10 evenings finished: days 8 to 12, 363 to 365 and 1 to 2."
+  days = [8, 9, 10, 11, 12, 363, 364, 365, 1, 2]
+  expect tab.texts(css(".day-by-day tbody tr > :first-child")) == days.map(day => "Day {day}")
+  expect download_lines(tab)[1..].map(line => Text(line.split(',').list()[2]))
+    == days.flat_map(day => List<Text>.filled(50, "{day}"))
+  expect tab.downloads()[0].name == "monsoon-220-riders-from-day-8.csv"
+  expect text_of(tab, ".best button") == "1.0 km, 5 s"
+  expect tab.texts(css(".best td:nth-child(2)")) is ["1,437.0", "155.4", _, _]
+}
+
+test "Add after Stop forgets the unfinished evenings" {
+  set_time_limit(300s)
+  tab = open_evenings()
+  run_for(tab, 1)
+  tab.click("Stop")
+  tab.click("5 evenings")
+  add_for(tab, 101, 5)
+  expect status(tab) == "Downpour, 160 riders. 6 of 6 evenings finished: days 1 and 101 to 105."
+  expect tab.name_of(cell_of("2.0 km, 10 s")) == "2.0 km, 10 s: 1,188.0, +1.5"
+  expect text_of(tab, ".best button") == "1.5 km, no wait"
+}
+
+test "the file is named for its first evening, and not for one that never finished" {
+  set_time_limit(120s)
+  tab = open_evenings()
+  run_for(tab, 0)
+  tab.click("Stop")
+  add_for(tab, 101, 1)
+  expect status(tab) == "Downpour, 160 riders. 1 of 10 evenings finished: day 101. Running…"
+  tab.click("Download")
+  expect tab.downloads()[0].name == "downpour-160-riders-from-day-101.csv"
+}
+
+test "stopping an Add keeps the earlier evenings, and the added ones that finished" {
+  set_time_limit(300s)
+  tab = open_evenings()
+  tab.click("5 evenings")
+  run_for(tab, 5)
+  add_for(tab, 101, 1)
+  tab.click("Stop")
+  wait(2s)
+  expect status(tab)
+    == "Downpour, 160 riders. 6 of 10 evenings finished: days 1 to 5 and 101. Stopped."
+  expect download_lines(tab).size == 301
+}
+
+test "Add is off before a Run, while evenings are running, and once the study is cleared" {
+  set_time_limit(120s)
+  tab = open_evenings()
+  add_for(tab, 1, 1)
+  expect is_off(tab, "Add") and status(tab).starts_with("One evening can't")
+  run_for(tab, 0)
+  add_for(tab, 101, 1)
+  expect is_off(tab, "Add")
+  expect status(tab) == "Downpour, 160 riders. 2 of 10 evenings finished: days 1 to 2. Running…"
+
+  tab.click("Stop")
+  expect not is_off(tab, "Add")
+  add_for(tab, 101, 0)
+  add_for(tab, 201, 0)
+  expect is_off(tab, "Add")
+  expect status(tab)
+    == "Downpour, 160 riders. 3 of 12 evenings finished: days 1 to 2 and 101. Running…"
+
+  tab.click("Monsoon")
+  add_for(tab, 1, 2)
+  expect is_off(tab, "Add") and status(tab).starts_with("One evening can't")
+}
+
+test "Add leaves the choices and the console alone, and Run replaces all that it added" {
+  set_time_limit(120s)
+  tab = open_evenings()
+  run_for(tab, 1)
+  tab.click("Stop")
+  choose_measure(tab, "Cancellations")
+  tab.click("Nearest rider")
+  tab.click(cell_of("700 m, 45 s"))
+  tab.type("Longest passenger's wait, in seconds", "90")
+  add_for(tab, 101, 1)
+  expect text_of(tab, ".study-grid .segmented [aria-pressed=true]") == "Cancellations|Nearest rider"
+  expect tab.value("Longest passenger's wait, in seconds") == "90"
+  expect tab.address().ends_with("day=101&radius=700&pool=45") and tab.value("Time") == "3600"
+
+  run_for(tab, 1)
+  expect status(tab) == "Downpour, 160 riders. 1 of 10 evenings finished: day 101. Running…"
 }
