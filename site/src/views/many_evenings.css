@@ -1,6 +1,6 @@
 .many-evenings { display: grid; grid-template-columns: minmax(0, 1fr); gap: 1rem; }
 .toolbar { display: flex; flex-wrap: wrap; align-items: center; gap: 0.5rem; }
-.progress { margin: 0; color: var(--muted-foreground); }
+.progress, .left-out { margin: 0; color: var(--muted-foreground); }
 .progress b { color: var(--foreground); }
 
 .results { display: grid; grid-template-columns: minmax(0, 7fr) minmax(0, 4fr); gap: 1rem 2rem; }

@@ -39,6 +39,7 @@ fn progress(study: Study) -> Text {
 
 pub view ManyEvenings() {
   live evenings = studying.study?.evenings else []
+  live left_out = studying.study?.left_out else []
 
   <div class="many-evenings">
     <div class="toolbar">
@@ -62,15 +63,23 @@ pub view ManyEvenings() {
         <Icon name={icons.download}/>"Download"
       </button>
     </div>
-    <p class="progress" role="status">
-      if studying.study is some(study) {
-        <b>"{study.storm.label}, {study.fleet_size} riders."</b>
-        " {progress(study)}"
-      } else {
-        "One evening can't choose a setting. Run tries nearest rider and every setting on {@length}"
-        " evenings from day {experiment.scenario.day}, with the chosen weather and fleet."
-      }
-    </p>
+    <div>
+      <p class="progress" role="status">
+        if studying.study is some(study) {
+          <b>"{study.storm.label}, {study.fleet_size} riders."</b>
+          " {progress(study)}"
+        } else {
+          "One evening can't choose a setting. Run tries nearest rider and every setting on"
+          " {@length} evenings from day {experiment.scenario.day}, with the chosen weather and"
+          " fleet."
+        }
+      </p>
+      <p class="left-out" role="status">
+        if not @left_out.is_empty() {
+          "Add left out {words.days(@left_out)}, which the study already had. Each day counts once."
+        }
+      </p>
+    </div>
     if studying.study is not none {
       <div class="results">
         if not @evenings.is_empty() {

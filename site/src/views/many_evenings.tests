@@ -227,3 +227,23 @@ test "Add leaves the choices and the console alone, and Run replaces all that it
   run_for(tab, 1)
   expect status(tab) == "Downpour, 160 riders. 1 of 10 evenings finished: day 101. Running…"
 }
+
+test "Add counts no day twice, and says which it left out" {
+  set_time_limit(300s)
+  tab = open_evenings()
+  tab.click("5 evenings")
+  run_for(tab, 5)
+  grid = text_of(tab, ".cell")
+  add_for(tab, 1, 5)
+  expect status(tab) == "Downpour, 160 riders. 5 of 5 evenings finished: days 1 to 5."
+  expect text_of(tab, ".left-out")
+    == "Add left out days 1 to 5, which the study already had. Each day counts once."
+  expect text_of(tab, ".cell") == grid and not is_off(tab, "Add")
+
+  add_for(tab, 3, 5)
+  expect status(tab) == "Downpour, 160 riders. 7 of 7 evenings finished: days 1 to 7."
+  expect text_of(tab, ".left-out").starts_with("Add left out days 3 to 5,")
+  expect download_lines(tab).size == 351
+  run_for(tab, 0)
+  expect text_of(tab, ".left-out") == ""
+}
