@@ -1,6 +1,6 @@
 // Each of a study's evenings under the console's setting, beside nearest rider.
 import fields
-import extra/data_table { actions_column, column }
+import extra/data_table { Query, actions_column, column }
 import ../report/measures { Figures, Measure }
 import ../report/standing { Standing }
 import ../report/study { Results }
@@ -26,6 +26,8 @@ table phrase(baseline: Baseline) -> Str {
 }
 
 pub view DayByDay(evenings: List<Results>, measure: Measure, baseline: Baseline) {
+  var query = Query {}
+
   live settings = experiment.settings
   live standing = Standing.of(evenings, :pooled(@settings), baseline.policy_for(@settings), measure)
   live rows = evenings.map(results => Row {
@@ -37,7 +39,11 @@ pub view DayByDay(evenings: List<Results>, measure: Measure, baseline: Baseline)
   live columns = [column("day", "Evening")]
     + Measure.all.map(shown => column(field_of(shown), shown.label))
     + [actions_column("Watch", width: 96)]
-  live table = data_table.table(@rows, row => "{row.day}", @columns)
+
+  // One page has every evening.
+  live whole = @query.with_page_size(evenings.size)
+  live table =
+    data_table.table(@rows, row => "{row.day}", @columns, @whole, on.query: @query = value)
 
   <section class="day-by-day" aria-label="Day by day">
     <h3>"Day by day: "<span class="pooled">{words.setting(@settings)}</span></h3>

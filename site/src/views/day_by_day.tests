@@ -1,5 +1,5 @@
 import test_tabs { BrowserTab, css, wait }
-import ../page { an_evening, cell_of, choose_measure, open_evenings, run_for, text_of }
+import ../page { add_for, an_evening, cell_of, choose_measure, open_evenings, run_for, text_of }
 
 with test_tabs
 
@@ -52,4 +52,24 @@ test "the rows are the finished evenings in the study's order, and follow the sl
   tab.type("Pool requests for", "0")
   expect text_of(tab, ".day-by-day tbody tr:nth-child(2) b") == "853|447|174 km|34 s"
   expect text_of(tab, ".standing").ends_with("better on 0 evenings, worse on 0 and tied on 2.")
+}
+
+test "forty evenings are all listed, in the study's order or sorted" {
+  set_time_limit(600s)
+  tab = open_evenings()
+  tab.click("20 evenings")
+  run_for(tab, 20)
+  add_for(tab, 21, 20)
+  expect tab.name_of(cell_of("2.0 km, 10 s")) == "2.0 km, 10 s: 1,188.2, −1.0"
+  expect text_of(tab, ".standing").ends_with("better on 22 evenings, worse on 16 and tied on 2.")
+  expect days(tab) == List.filled_by(40, i => "Day {i + 1}").join("|")
+  expect text_of(tab, ".day-by-day tbody tr:nth-child(40) > *")
+    == "Day 40|1,170 vs 855|155 vs 464|888 km vs 1,579 km|124 s vs 182 s|Watch"
+
+  tab.click(cell_of("no radius, 5 s"))
+  expect text_of(tab, ".standing").contains("better on 35 evenings")
+  expect not tab.name_of(cell_of("no radius, 5 s")).contains("steadily")
+
+  for _ in 0..2 { tab.click(css(".day-by-day th button", text: "Evening")) }
+  expect days(tab) == List.filled_by(40, i => "Day {40 - i}").join("|")
 }
