@@ -1,4 +1,4 @@
-import test_tabs { BrowserTab, css, open_tab, wait }
+import test_tabs { BrowserTab, css, open_blank_tab, open_tab, wait }
 import ./page {
   an_evening, cell_of, choose_measure, open_at, open_evenings, path_of, run_for, text_of,
 }
@@ -192,4 +192,38 @@ test "a study can be run, stopped, saved and watched by keyboard, with the focus
   wait(200ms)
   expect is_focus_in_sight(tab, down) and text_of(tab, ".dispatch .slider b") == "700 m|5 s"
   expect 0.0 < tab.bounding_box(css(".policies")).y < F64(down)
+}
+
+test "evenings can be added by keyboard, and Add keeps the focus while it's off" {
+  set_time_limit(300s)
+  (across, down) = each((1280, 720), (320, 640))
+  tab = open_evenings()
+  tab.resize(across, down)
+  run_for(tab, 1)
+  tab.press_in("Stop", "space")
+  tab.press("shift+tab")
+  tab.press("enter")
+  wait(an_evening + 55ms)
+  tab.press("space")
+  expect text_of(tab, ".progress").ends_with("2 of 10 evenings finished: days 1 to 2. Running…")
+  expect tab.is_focused("Add") and is_focus_in_sight(tab, down)
+  expect not tab.overflows_horizontally(css("html"))
+}
+
+test "on a phone, a tap on Add takes the day that was just typed" {
+  set_time_limit(300s)
+  tab = open_blank_tab()
+  tab.add_touch_screen()
+  tab.resize(360, 640)
+  tab.visit("/")
+  tab.tap("Pause")
+  tab.tap("Over many evenings")
+  run_for(tab, 1)
+  tab.tap("Stop")
+  tab.type("Day", "101")
+  tab.tap("Add")
+  wait(an_evening + 55ms)
+  expect text_of(tab, ".progress").ends_with("2 of 11 evenings finished: days 1 and 101. Running…")
+  (run, add) = (tab.bounding_box("Run"), tab.bounding_box("Add"))
+  expect add.y == run.y and run.x < add.x
 }

@@ -1,5 +1,5 @@
 .many-evenings { display: grid; grid-template-columns: minmax(0, 1fr); gap: 1rem; }
-.toolbar { display: flex; flex-wrap: wrap; align-items: center; gap: 0.5rem; }
+.toolbar, .actions { display: flex; flex-wrap: wrap; align-items: center; gap: 0.5rem; }
 .progress, .left-out { margin: 0; color: var(--muted-foreground); }
 .progress b { color: var(--foreground); }
 

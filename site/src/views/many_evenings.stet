@@ -55,13 +55,15 @@ pub view ManyEvenings() {
           </button>
         }
       </div>
-      <button class="primary" on.click={studying.run(@length)}>"Run"</button>
-      // A button that's only marked as disabled keeps the keyboard's focus.
-      <button aria-disabled={not studying.can_add} on.click={studying.add(@length)}>"Add"</button>
-      <button aria-disabled={not studying.is_running} on.click={studying.stop()}>"Stop"</button>
-      <button aria-disabled={@evenings.is_empty()} on.click={download()}>
-        <Icon name={icons.download}/>"Download"
-      </button>
+      <div class="actions">
+        <button class="primary" on.click={studying.run(@length)}>"Run"</button>
+        // A button that's only marked as disabled keeps the keyboard's focus.
+        <button aria-disabled={not studying.can_add} on.click={studying.add(@length)}>"Add"</button>
+        <button aria-disabled={not studying.is_running} on.click={studying.stop()}>"Stop"</button>
+        <button aria-disabled={@evenings.is_empty()} on.click={download()}>
+          <Icon name={icons.download}/>"Download"
+        </button>
+      </div>
     </div>
     <div>
       <p class="progress" role="status">
