@@ -112,12 +112,18 @@ comparison's two runs are of the same one, with the same rain, streets and start
 (dispatch/comparison.stet). Each count in the heat map is of a run of its scenario's own evening
 (report/sweep.stet). That the page gives the maps and the heat map the same scenario is only tested.
 
-**A study covers the same whole evenings, each once, and their figures are the console's.** Its
-evenings are the days in a row from its first, with its weather and fleet. Each has nearest rider and
-every setting on offer, and a finished one never changes (report/study.stet). Each run's trips,
+**A study covers the same whole evenings, each once, and their figures are the console's.** A new
+one's days are in a row, and no study has a day twice. Each evening has the study's weather and fleet,
+with nearest rider and every setting on offer (report/study.stet). Each run's trips,
 cancellations and empty kilometers are the console's tally of that same run at 18:00, and its wait is
 the rounded mean of its ledger's (report/measures.stet). That every part of the tab, and the file, is
 drawn from those evenings is only tested.
+
+**Adding never changes or drops a finished evening,** and neither does running the next. The days that
+follow them are just the chosen ones that hadn't finished, in order. Any two studies of one weather
+and fleet have the same figures for a day that they share, however it got there (report/study.stet).
+That the Add button passes the chosen day and number, and that the file comes out the same, are only
+tested.
 
 **No setting within the limit has more mean trips than the recommended one.** The recommended one is
 itself within the limit, and ties go as stated. There's one whenever five evenings have finished and
@@ -159,10 +165,11 @@ run time.
   that the controls name, and that the chosen cell of the heat map agrees with the pooled side
   (state/). Page tests also change the evening while the heat map is being filled, and fill it with
   no worker.
-- A study's Run and Stop, its clearing, and that it finishes. A third `tested claim` checks that it
-  never outlasts its weather and fleet. Page tests change things in the middle of an evening, run it
-  with no worker, and use it by keyboard and at widths from 320 px.
-- The rounding of means, the CSV file and the typed day.
+- A study's Run, Add and Stop, when Add is off, a study's clearing, and that it finishes. A third
+  `tested claim` checks that it never outlasts its weather and fleet. Page tests change things in the
+  middle of an evening, run it with no worker, list forty evenings, and use it by keyboard, by touch
+  and at widths from 320 px.
+- The rounding of means, the naming of a study's days, the CSV file and the typed day.
 - Whom a click picks. A test clicks every mark at generated moments. Others check that zooming keeps
   the passenger, that nothing else covers the maps, and that the keyboard's focus stays in sight.
 - What's drawn: the figures, maps, charts and sentences. Page tests read them back, and compare them
