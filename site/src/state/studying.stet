@@ -12,7 +12,9 @@ pub live can_add = @study is not none and not @is_running
 pub fn run(length: Length) { finish(Study(experiment.scenario, length)) }
 
 pub fn add(length: Length) {
-  if @can_add and @study is some(earlier) { finish(earlier.extended(experiment.scenario.day, length)) }
+  if @can_add and @study is some(earlier) {
+    finish(earlier.extended(experiment.scenario.day, length))
+  }
 }
 
 action finish(begun: Study) {
@@ -45,6 +47,5 @@ task forget_other_conditions {
 
 // A study never outlasts the weather and the fleet that it's of.
 tested claim if @study is some(shown) {
-  shown.storm == experiment.scenario.storm
-    and shown.fleet_size == experiment.scenario.fleet_size
+  shown.storm == experiment.scenario.storm and shown.fleet_size == experiment.scenario.fleet_size
 }
