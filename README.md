@@ -88,71 +88,73 @@ These must always hold:
 
 ## The rules, and what's proved
 
-**No rider or passenger holds two matches at once.** In the ledger of matches, no passenger is
-matched twice, and a rider's match ends before their next is made (dispatch/ledger.stet). The maps
-and figures are read from it. Two passengers who are being fetched or carried never have the same
-rider (report/stage.stet), and no more riders are counted as busy than the fleet has
-(report/tally.stet).
+The proofs are about the calculations, and not the page. For every rule below, it's only tested that
+the controls pass on what you chose, that the page keeps the answer, and that the screen and the file
+show it. Nor do the proofs rule out a calculation stopping with an error, such as an overflow. None of
+the rules relies on a check at run time.
+
+**No rider or passenger holds two matches at once.** No passenger is matched twice, and a rider's
+match ends before their next is made (dispatch/ledger.stet). So two passengers who are being fetched
+or carried never have the same rider (report/stage.stet), and no more riders are counted as busy than
+the fleet has (report/tally.stet).
 
 **Each pool makes as many matches as the radius allows, with the least total pickup time among those
 choices.** The solver gives a plan that no other plan beats, for a pool of any size, and never loops
-forever (matching/optimal.stet). The rest is proved of every whole run (dispatch/run.stet and
-promises.stet):
+forever (matching/optimal.stet). Through the whole hour (dispatch/run.stet and promises.stet):
 
-- A pool closes at every multiple of the chosen wait. It has just those who are waiting or free, given
-  all the earlier matches, and a pair can be matched just when it's within the chosen radius.
-- The run's ledger has each plan's matches, and no others.
-- Each ride starts where its rider's last one ended, or at their 17:00 corner, and its pickup time is
-  the one that the solver counted. Times are rounded up to whole seconds.
+- A pool closes at every multiple of the chosen wait. It has just the passengers who are waiting and
+  the riders who are free, and a pair can be matched just when it's within the chosen radius.
+- The matches that are made are the solver's, and no others.
+- Each ride starts where its rider's last one ended, or where they were at 17:00. Its pickup takes the
+  time that the solver counted, which is rounded up to whole seconds.
 
-These take distances from the city's table. That those are the shortest by street is only tested.
+That the city's distances are the shortest by street is only tested.
 
-**Both policies face exactly the same requests.** The evening is drawn before any dispatching. A
-comparison's two runs are of the same one, with the same rain, streets and starting places
-(dispatch/comparison.stet). Each count in the heat map is of a run of its scenario's own evening
-(report/sweep.stet). That the page gives the maps and the heat map the same scenario is only tested.
+**Both policies face exactly the same requests,** with the same rain, streets and starting places
+(dispatch/comparison.stet). Each count in the heat map is what the console gives for that evening and
+setting (report/sweep.stet).
 
-**A study covers the same whole evenings, each once, and their figures are the console's.** A new
-one's days are in a row, and no study has a day twice. Each evening has the study's weather and fleet,
-with nearest rider and every setting on offer (report/study.stet). Each run's trips,
-cancellations and empty kilometers are the console's tally of that same run at 18:00, and its wait is
-the rounded mean of its ledger's (report/measures.stet). That every part of the tab, and the file, is
-drawn from those evenings is only tested.
+**A study covers the same whole evenings, each once, and their figures are the console's.** Each
+finished evening has the study's weather and fleet, with nearest rider and all 49 settings. A new
+study's days are in a row (report/study.stet). The trips, cancellations and empty kilometers that it
+keeps are the console's at 18:00, and the wait is the rounded mean for those picked up by then
+(report/measures.stet).
 
 **Adding never changes or drops a finished evening,** and neither does running the next. The days that
-follow them are just the chosen ones that hadn't finished, in order. Any two studies of one weather
-and fleet have the same figures for a day that they share, however it got there (report/study.stet).
-That the Add button passes the chosen day and number, and that the file comes out the same, are only
-tested.
+are added are just the chosen ones that hadn't finished, in order. A day has the same figures in any
+study of that weather and fleet, whether it was run at once or added (report/study.stet).
 
 **No setting within the limit has more mean trips than the recommended one.** The recommended one is
-itself within the limit, and ties go as stated. There's one whenever five evenings have finished and
-any setting is within the limit. Those about as good are just the ones that the rule gives, in the
-same order (report/advice.stet). Reading the typed limit is only tested.
+itself within the limit, and there's one whenever five evenings have finished and any setting is.
+Ties, and the settings that are about as good, follow the rules under "Over many evenings"
+(report/advice.stet).
+
+**A setting is marked steadily better or worse just when it's so on nine tenths of the evenings,** and
+at least five have finished (report/standing.stet).
+
+Those last two are proved of the figures that they look up in the study. That they look up the right
+setting and measure is only tested.
 
 These are proved too:
 
-- A study counts the evenings on which a setting was better and worse, and marks it just when either
-  is nine tenths of five or more (report/standing.stet). That the grid asks about the chosen measure
-  and baseline is only tested.
 - Nearest rider only passes over a rider who went to an earlier request, or for one whose pickup
   takes no more whole seconds.
-- Under either policy, a round never leaves a passenger waiting while a rider in their reach stands
+- Under either policy, matching never leaves a passenger waiting while a rider in their reach stands
   idle. Nobody is matched before they ask, or once they've given up.
 - A passenger is carried, to where they asked, just when their rider arrives by the time at which
-  they'd cancel. Otherwise the rider isn't free until they have canceled. Each leg is ridden at the
-  speed of when it begins (dispatch/ride.stet).
-- At any second, each passenger's stage agrees with the ledger. So do the counts of passengers at
-  each stage and of riders carrying or driving empty, and the total pickup time (report/tally.stet).
-- The passenger log has one row for each request, with its stage under each policy. Given the run's
-  own city, the pool inspector has the table that was solved, and the ledger's totals for it.
+  they'd cancel. Otherwise the rider isn't free until they have canceled. A pickup or a trip keeps the
+  speed of when it began (dispatch/ride.stet).
+- At any second, each passenger's stage, such as waiting or riding, agrees with the matches. So do the
+  counts of passengers at each stage and of riders carrying or driving empty, and the total pickup
+  time (report/tally.stet). That **Cancellations** adds those who gave up to those who canceled is only
+  tested.
+- **Every passenger** has one row for each request, with its stage at 18:00 under each policy.
+- **Inside a pool** starts from the table that was solved, and has the solver's matches and their total
+  time. Which rows and columns it shows, and which pools count as a win for solving, are only tested.
 - The heat map's findings pick the most trips, the greatest gain of 2% or more from waiting, and the
   greatest loss.
-- A link can only choose a radius, a wait and a fleet that the controls offer.
-
-The proofs stop at plain values, and say nothing of what a view draws. They're about calls that
-return, so they don't rule out a panic, as from an overflow. None of the rules relies on a check at
-run time.
+- A link can't choose a radius, a wait or a fleet that the controls don't offer. That it brings back
+  your choices is only tested.
 
 ## What's only tested
 
@@ -169,7 +171,7 @@ run time.
   `tested claim` checks that it never outlasts its weather and fleet. Page tests change things in the
   middle of an evening, run it with no worker, list forty evenings, and use it by keyboard, by touch
   and at widths from 320 px.
-- The rounding of means, the naming of a study's days, the CSV file and the typed day.
+- The rounding of means, the naming of a study's days, the CSV file, and the typed day and limit.
 - Whom a click picks. A test clicks every mark at generated moments. Others check that zooming keeps
   the passenger, that nothing else covers the maps, and that the keyboard's focus stays in sight.
 - What's drawn: the figures, maps, charts and sentences. Page tests read them back, and compare them
