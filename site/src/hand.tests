@@ -1,0 +1,88 @@
+// Helpers for page tests that use a finger or a mouse as a person does: on a spot of the screen,
+// whatever is there by then.
+import test_tabs { BrowserTab, css, open_blank_tab, wait }
+import ./page { run_for, text_of }
+
+pub data Screen { width: Int, height: Int, is_touch: Bool }
+
+pub const phone = Screen { width: 390, height: 800, is_touch: true }
+pub const tablet = Screen { width: 820, height: 1180, is_touch: true }
+pub const half_desk = Screen { width: 960, height: 1080, is_touch: false }
+
+// In pixels, from the window's top left corner.
+pub data Spot { x: F64, y: F64 }
+
+// Opens the page with the hour paused at 17:10:00.
+pub fn open_on(screen: Screen) -> BrowserTab {
+  tab = open_blank_tab()
+  if screen.is_touch { tab.add_touch_screen() }
+  tab.resize(screen.width, screen.height)
+  tab.visit("/")
+  tab.press_in("Pause", "enter")
+  tab.type("Time", "600")
+  tab
+}
+
+// Runs this many of five evenings.
+pub fn open_with_study(screen: Screen, evenings: Int) -> BrowserTab {
+  tab = open_on(screen)
+  tab.click("Over many evenings")
+  tab.click("5 evenings")
+  run_for(tab, evenings)
+  tab.press_in("Stop", "enter")
+  wait(1s)
+  tab
+}
+
+// The settings, the evening, the clock and the study, as the page shows them.
+pub fn experiment_on(tab: BrowserTab) -> Text {
+  shown = text_of(tab, ".clock b, .slider b, .storms [aria-pressed=true], .progress")
+  "Day {tab.value("Day")}|{shown}"
+}
+
+pub fn scrolled(tab: BrowserTab) -> F64 { -tab.bounding_box(css("#top")).y }
+
+pub fn scroll_down(tab: BrowserTab, pixels: F64) {
+  tab.scroll_by(css(".clock"), 0.0, pixels)
+  wait(50ms)
+}
+
+// Scrolls until the target is this far from the top of the window, or as near to that as it goes.
+pub fn scroll_until(tab: BrowserTab, target: Str, y: F64) {
+  scroll_down(tab, tab.bounding_box(target).y - y)
+}
+
+pub fn middle_of(tab: BrowserTab, target: Str) -> Spot {
+  box = tab.bounding_box(target)
+  Spot { x: box.x + box.width / 2.0, y: box.y + box.height / 2.0 }
+}
+
+pub fn right_end_of(tab: BrowserTab, target: Str) -> Spot {
+  box = tab.bounding_box(target)
+  Spot { x: box.x + box.width - 1.0, y: box.y + box.height / 2.0 }
+}
+
+pub fn put_finger(tab: BrowserTab, spot: Spot) {
+  tab.finger_down(css("html"), spot.x, spot.y + scrolled(tab))
+}
+
+pub fn move_finger(tab: BrowserTab, spot: Spot) {
+  tab.finger_move(css("html"), spot.x, spot.y + scrolled(tab))
+}
+
+pub fn swipe(tab: BrowserTab, from: Spot, across: F64, down: F64) {
+  put_finger(tab, from)
+  move_finger(tab, Spot { x: from.x + across, y: from.y + down })
+  tab.finger_up()
+}
+
+pub fn press_on(tab: BrowserTab, screen: Screen, spot: Spot) {
+  if screen.is_touch {
+    put_finger(tab, spot)
+    tab.finger_up()
+  } else {
+    tab.point_at(css("html"), spot.x, spot.y + scrolled(tab))
+    tab.pointer_down()
+    tab.pointer_up()
+  }
+}

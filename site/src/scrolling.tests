@@ -1,0 +1,83 @@
+// Scrolling the page never changes a setting, the evening, the clock or the study.
+import test_tabs { BrowserTab, css }
+import ./hand {
+  Spot, experiment_on, half_desk, middle_of, move_finger, open_on, open_with_study, phone, press_on,
+  put_finger, right_end_of, scroll_until, scrolled, swipe,
+}
+import ./page { text_of }
+
+with test_tabs
+
+// Where a slider's handle is, if it's this share of the way along.
+fn handle_of(tab: BrowserTab, slider: Str, share: F64) -> Spot {
+  box = tab.bounding_box(slider)
+  Spot { x: box.x + 8.0 + (box.width - 16.0) * share, y: box.y + box.height / 2.0 }
+}
+
+test "a swipe up or down from a slider's track or handle only scrolls" {
+  set_time_limit(300s)
+  tab = open_with_study(phone, 5)
+  for (slider, share, down) in [
+    ("Fleet", 4.0 / 8.0, -200.0),
+    ("Pickup radius", 4.0 / 6.0, -200.0),
+    ("Pool requests for", 2.0 / 6.0, -200.0),
+    ("Time", 1.0 / 6.0, 200.0),
+  ] {
+    for x in [300.0, handle_of(tab, slider, share).x] {
+      for drift in [0.0, 10.0, -10.0] {
+        scroll_until(tab, "Fleet", 650.0)
+        before = scrolled(tab)
+        swipe(tab, Spot { x, y: middle_of(tab, slider).y }, drift, down)
+        expect (scrolled(tab) - before).abs() > 150.0
+        expect experiment_on(tab)
+          == "Day 1|17:10:00|2.0 km|10 s|Downpour|160 riders"
+            + "|Downpour, 160 riders. 5 of 5 evenings finished: days 1 to 5."
+      }
+    }
+  }
+}
+
+test "a tap or a sideways drag sets a slider" {
+  set_time_limit(300s)
+  tab = open_with_study(phone, 5)
+  scroll_until(tab, "Fleet", 650.0)
+  press_on(tab, phone, right_end_of(tab, "Pickup radius"))
+  expect text_of(tab, ".slider b") == "No limit|10 s|160 riders"
+  expect text_of(tab, ".progress").ends_with("5 of 5 evenings finished: days 1 to 5.")
+
+  put_finger(tab, handle_of(tab, "Time", 1.0 / 6.0))
+  move_finger(tab, middle_of(tab, "Time"))
+  expect "17:29:45" < text_of(tab, ".clock b") < "17:30:15"
+  move_finger(tab, right_end_of(tab, "Time"))
+  tab.finger_up()
+  expect text_of(tab, ".clock b") == "18:00:00"
+
+  put_finger(tab, middle_of(tab, "Fleet"))
+  move_finger(tab, right_end_of(tab, "Fleet"))
+  tab.finger_up()
+  expect text_of(tab, ".slider b") == "No limit|10 s|240 riders"
+  expect text_of(tab, ".progress").starts_with("One evening can't choose a setting.")
+}
+
+test "after a swipe, a tap, a drag, the mouse and the keyboard each still set every slider" {
+  set_time_limit(300s)
+  tab = open_on(phone)
+  for slider in ["Time", "Pickup radius", "Pool requests for", "Fleet"] {
+    for way in ["tap", "drag", "mouse", "keyboard"] {
+      tab.type(slider, "0")
+      scroll_until(tab, "Fleet", 650.0)
+      swipe(tab, handle_of(tab, slider, 0.0), 0.0, 40.0)
+      (start, end) = (handle_of(tab, slider, 0.0), right_end_of(tab, slider))
+      match way {
+        "tap" => press_on(tab, phone, end)
+        "drag" => swipe(tab, start, end.x - start.x, 10.0)
+        "mouse" => press_on(tab, half_desk, end)
+        else => tab.press_in(slider, "end")
+      }
+
+      expect tab.value(slider) == tab.attribute(slider, "max")
+    }
+  }
+
+  expect text_of(tab, ".clock b, .slider b") == "18:00:00|No limit|60 s|240 riders"
+}
