@@ -1,8 +1,9 @@
 // Scrolling the page never changes a setting, the evening, the clock or the study.
-import test_tabs { BrowserTab, css }
+import random
+import test_tabs { BrowserTab, css, wait }
 import ./hand {
   Spot, experiment_on, half_desk, middle_of, move_finger, open_on, open_with_study, phone, press_on,
-  put_finger, right_end_of, scroll_until, scrolled, swipe,
+  put_finger, right_end_of, scroll_down, scroll_until, scrolled, swipe,
 }
 import ./page { text_of }
 
@@ -80,4 +81,34 @@ test "after a swipe, a tap, a drag, the mouse and the keyboard each still set ev
   }
 
   expect text_of(tab, ".clock b, .slider b") == "18:00:00|No limit|60 s|240 riders"
+}
+
+// One cell of a grid stands for the rest, and one row of a table.
+const controls =
+  ":is(button, input, label, [tabindex], .map):not(.cell ~ .cell, tr + tr *, [role=tabpanel])"
+
+test "no swipe up or down changes anything, whichever control it starts on" {
+  set_time_limit(600s)
+  tab = open_with_study(phone, 1)
+  var rng = random.new(1)
+  for (shown, part) in [
+    ("Over many evenings", ":is(.timeline, .policies, .controls, .studies)"),
+    ("When does waiting help?", "[role=tabpanel]"),
+    ("Inside a pool", "[role=tabpanel]"),
+    ("Every passenger", "[role=tabpanel]"),
+  ] {
+    tab.press_in(shown, "enter")
+    wait(1s)
+    (before, target) = (tab.screen(), css("{part} {controls}"))
+    for i in 0..tab.bounding_boxes(target).size {
+      scroll_down(tab, tab.bounding_boxes(target)[i].y - 400.0)
+      box = tab.bounding_boxes(target)[i]
+      from = Spot { x: box.x + box.width * rng.float(), y: box.y + box.height * rng.float() }
+      length = (40.0 + 80.0 * rng.float()) * if i % 2 == 0 or from.y < 200.0 { 1.0 } else { -1.0 }
+
+      // It may slant by up to 40 degrees.
+      swipe(tab, from, length * (rng.float() - 0.5) * 1.6, length)
+      expect tab.screen() == before
+    }
+  }
 }
