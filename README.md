@@ -31,6 +31,9 @@ It's written in Stet, whose pages are experimental. It has only been tried in Ch
 - Play the hour, or drag along the timeline.
 - Move **Pickup radius** and **Pool requests for**, or change the weather, the fleet or the day. Any
   change runs the whole hour again from 17:00, and keeps your place. The address holds your choices.
+- **Scrolling the page never changes a setting, the evening, the clock or the study.** So a finger sets
+  a slider or the timeline when it lifts from a tap, or once it has gone 16 px sideways. A swipe up or
+  down changes nothing, and nor does a touch that stops the page gliding.
 - Type a **Day** from 1 to 365, and press Enter or leave the field. Anything else changes nothing.
 - Click a passenger on a map, or the cross where one canceled, to follow them under both policies.
   Zooming and panning don't change who's followed. The zoom buttons cover a few corners in the

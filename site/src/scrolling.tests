@@ -104,10 +104,12 @@ test "no swipe up or down changes anything, whichever control it starts on" {
       scroll_down(tab, tab.bounding_boxes(target)[i].y - 400.0)
       box = tab.bounding_boxes(target)[i]
       from = Spot { x: box.x + box.width * rng.float(), y: box.y + box.height * rng.float() }
-      length = (40.0 + 80.0 * rng.float()) * if i % 2 == 0 or from.y < 200.0 { 1.0 } else { -1.0 }
+      length = 40.0 + 80.0 * rng.float()
 
-      // It may slant by up to 40 degrees.
-      swipe(tab, from, length * (rng.float() - 0.5) * 1.6, length)
+      // It slants by up to 40 degrees, and keeps clear of the screen's edges.
+      slant = 0.8 * rng.float() * if from.x < 195.0 { 1.0 } else { -1.0 }
+      is_down = from.y < 200.0 + 400.0 * rng.float()
+      swipe(tab, from, length * slant, if is_down { length } else { -length })
       expect tab.screen() == before
     }
   }

@@ -5,7 +5,7 @@ section { display: grid; gap: 0.7rem; align-content: start; }
 
 .slider { gap: 0.15rem; }
 .slider span { display: flex; justify-content: space-between; font-weight: 400; }
-.slider input { width: 100%; margin: 0; }
+.slider :global(input) { width: 100%; margin: 0; }
 
 .verdict { min-height: 4.5em; margin: 0; color: var(--muted-foreground); }
 .verdict b { color: var(--carrying); }

@@ -4,6 +4,7 @@ import ../dispatch/policy { Settings, radii, windows }
 import ../state/experiment
 import ../world/evening { Day, Scenario, fleet_sizes }
 import ../world/weather { Storm }
+import ./range_input { RangeInput }
 import ./words
 
 pub view Controls() {
@@ -94,14 +95,12 @@ fn effect_of(storm: Storm) -> Text {
 view Slider<T: Equal + Owned + Copy>(label: Str, stops: [T], chosen: T, shown: Str, on.choose: T) {
   <label class="slider">
     <span>{label}<b>{shown}</b></span>
-    <input
-      type="range"
+    <RangeInput
       aria-label={label}
       aria-valuetext={shown}
-      min="0"
       max={stops.size - 1}
-      value={Int(stops.find(chosen) else 0)}
-      on.input={on.choose(stops[value])}
+      position={Int(stops.find(chosen) else 0)}
+      on.choose={on.choose(stops[value])}
     />
   </label>
 }

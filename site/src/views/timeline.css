@@ -28,10 +28,10 @@
 .ticks span { flex: 1; padding: 0 0.4rem 0.15rem; }
 .ticks span + span { border-left: 1px solid #ffffff22; }
 
-input { appearance: none; padding: 0; border: 0; background: none; cursor: ew-resize; }
-input::-webkit-slider-runnable-track { height: 100%; background: none; }
-input::-moz-range-track { background: none; }
-input::-webkit-slider-thumb {
+.time { appearance: none; padding: 0; border: 0; background: none; cursor: ew-resize; }
+.time::-webkit-slider-runnable-track { height: 100%; background: none; }
+.time::-moz-range-track { background: none; }
+.time::-webkit-slider-thumb {
   appearance: none;
   width: 5px;
   height: 100%;
@@ -40,7 +40,7 @@ input::-webkit-slider-thumb {
   border-radius: 3px;
   background: white;
 }
-input::-moz-range-thumb {
+.time::-moz-range-thumb {
   width: 5px;
   height: 100%;
   border: 0;

@@ -3,6 +3,7 @@ import icons { Icon }
 import ../state/experiment
 import ../state/playback { Pace }
 import ../world/weather { Storm, hour, rain_ends, rain_starts }
+import ./range_input { RangeInput }
 import ./words
 
 fn rain_outline(storm: Storm) -> Text {
@@ -44,14 +45,13 @@ pub view Timeline() {
       <div class="ticks" aria-hidden="true">
         for second in 0..hour by 600 { <span>{words.short_clock(second)}</span> }
       </div>
-      <input
-        type="range"
+      <RangeInput
+        class="time"
         aria-label="Time"
         aria-valuetext={words.clock(playback.now)}
-        min="0"
         max={hour}
-        value={playback.now}
-        on.input={playback.go_to(value)}
+        position={playback.now}
+        on.choose={playback.go_to(value)}
       />
     </div>
     <div class="segmented" role="group" aria-label="Speed">
