@@ -62,12 +62,21 @@ pub fn right_end_of(tab: BrowserTab, target: Str) -> Spot {
   Spot { x: box.x + box.width - 1.0, y: box.y + box.height / 2.0 }
 }
 
+// A tab's steps take a point of an element. The page has every spot, or else an open dialog has.
+fn located(tab: BrowserTab, spot: Spot) -> (Text, F64, F64) {
+  surface = css(if tab.count(css("dialog")) == 0 { "html" } else { "dialog" })
+  box = tab.bounding_box(surface)
+  (surface, spot.x - box.x, spot.y - box.y)
+}
+
 pub fn put_finger(tab: BrowserTab, spot: Spot) {
-  tab.finger_down(css("html"), spot.x, spot.y + scrolled(tab))
+  (surface, x, y) = located(tab, spot)
+  tab.finger_down(surface, x, y)
 }
 
 pub fn move_finger(tab: BrowserTab, spot: Spot) {
-  tab.finger_move(css("html"), spot.x, spot.y + scrolled(tab))
+  (surface, x, y) = located(tab, spot)
+  tab.finger_move(surface, x, y)
 }
 
 pub fn swipe(tab: BrowserTab, from: Spot, across: F64, down: F64) {
@@ -81,7 +90,8 @@ pub fn press_on(tab: BrowserTab, screen: Screen, spot: Spot) {
     put_finger(tab, spot)
     tab.finger_up()
   } else {
-    tab.point_at(css("html"), spot.x, spot.y + scrolled(tab))
+    (surface, x, y) = located(tab, spot)
+    tab.point_at(surface, x, y)
     tab.pointer_down()
     tab.pointer_up()
   }

@@ -1,8 +1,9 @@
 // A quick second press never acts on a control that the first press moved under it.
-import test_tabs { BrowserTab, css, wait }
+import random
+import test_tabs { BoundingBox, BrowserTab, css, wait }
 import ./hand {
-  Screen, experiment_on, half_desk, middle_of, open_on, open_with_study, phone, press_on,
-  right_end_of, scroll_down, scrolled, tablet,
+  Screen, Spot, experiment_on, half_desk, middle_of, open_on, open_with_study, phone, press_on,
+  right_end_of, scroll_down, scroll_until, scrolled, tablet,
 }
 import ./page { text_of }
 
@@ -52,4 +53,86 @@ test "two presses on a passenger's number do what one does" {
     expect "17:00:{asks_at}" < text_of(tab, ".clock b") <= "17:00:{asks_at + 2}"
     tab.press_in("Pause", "enter")
   }
+}
+
+// Each of these moves away, goes or is covered when it's pressed, once the steps before it are
+// taken.
+const movers: List<(List<Text>, Text)> = [
+  (["Over many evenings"], "Watch day 1"),
+  (["Every passenger"], "Follow passenger 3"),
+  (["Inside a pool", "Every passenger"], "Page 5"),
+  (["Inside a pool", "Every passenger", "Page 134"], "Page 130"),
+  ([], "How it works"),
+  (["How it works"], "Close"),
+]
+
+fn is_at(tab: BrowserTab, target: Str, spot: Spot) -> Bool {
+  tab.count(css("dialog")) == 0
+    and tab.count(target) == 1
+    and tab.bounding_box(target)
+      .overlaps(BoundingBox { x: spot.x, y: spot.y, width: 1.0, height: 1.0 })
+}
+
+test "once a press has moved its button, more on that spot do nothing, in any window" {
+  set_time_limit(600s)
+  is_touch = each(false, true)
+  tab = open_with_study(Screen { ..tablet, is_touch }, 1)
+  tab.set_frame_rate(10)
+  var rng = random.new(if is_touch { 1 } else { 2 }), moves = 0
+  for narrowest in [320, 520, 720, 920, 1120] {
+    screen = Screen { width: narrowest + rng.below(200), height: 600 + rng.below(800), is_touch }
+    tab.resize(screen.width, screen.height)
+    for (steps, target) in movers {
+      for step in steps { tab.press_in(step, "enter") }
+      if target != "Close" {
+        scroll_until(tab, target, 200.0 + rng.float() * F64(screen.height - 260))
+      }
+
+      spot = middle_of(tab, target)
+      press_on(tab, screen, spot)
+      if not is_at(tab, target, spot) {
+        moves += 1
+        for _ in 0..2 {
+          wait(Duration.from_ms(rng.below(501)))
+          before = tab.screen()
+          press_on(tab, screen, Spot {
+            x: spot.x + rng.float() * 8.0,
+            y: spot.y - rng.float() * 8.0,
+          })
+
+          expect tab.screen() == before
+        }
+      }
+
+      tab.press("escape")
+      if tab.is_visible("Pause") { tab.press_in("Pause", "enter") }
+      wait(1s)
+    }
+  }
+
+  expect moves >= 25
+}
+
+test "quick presses all count where the first has moved nothing" {
+  set_time_limit(300s)
+  screen = each(half_desk, phone)
+  tab = open_on(screen)
+  wait(1s)
+  scroll_until(tab, "Another day", 400.0)
+  spot = middle_of(tab, "Another day")
+  for _ in 0..3 { press_on(tab, screen, spot) }
+  expect tab.value("Day") == "4"
+
+  // These two spots are either side of the gap between two buttons.
+  dry = tab.bounding_box("Dry")
+  press_on(tab, screen, Spot { x: dry.x + dry.width - 8.0, y: dry.y + 10.0 })
+  press_on(tab, screen, Spot { x: dry.x + dry.width + 14.0, y: dry.y + 10.0 })
+  expect text_of(tab, ".storms [aria-pressed=true]") == "Shower"
+
+  // Here it's a scroll that brings the second button to the spot.
+  at_dry = middle_of(tab, "Dry")
+  press_on(tab, screen, at_dry)
+  scroll_until(tab, "Downpour", tab.bounding_box("Dry").y)
+  press_on(tab, screen, at_dry)
+  expect text_of(tab, ".storms [aria-pressed=true]") == "Downpour"
 }
