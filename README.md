@@ -34,6 +34,10 @@ It's written in Stet, whose pages are experimental. It has only been tried in Ch
 - **Scrolling the page never changes a setting, the evening, the clock or the study.** So a finger sets
   a slider or the timeline when it lifts from a tap, or once it has gone 16 px sideways. A swipe up or
   down changes nothing, and nor does a touch that stops the page gliding.
+- **A quick second press never acts on a control that the first press moved under it.** If a click or
+  a tap changes what's at its spot, as Watch does, then one on another control is ignored if it comes
+  within 0.6 s and 40 px. So is a third that follows as quickly. Quick presses on a button that stays
+  where it is all count, and so do keys.
 - Type a **Day** from 1 to 365, and press Enter or leave the field. Anything else changes nothing.
 - Click a passenger on a map, or the cross where one canceled, to follow them under both policies.
   Zooming and panning don't change who's followed. The zoom buttons cover a few corners in the

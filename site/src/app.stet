@@ -7,6 +7,7 @@ import ./views/charts { Trends }
 import ./views/controls { Controls }
 import ./views/live_map { Legend }
 import ./views/policy_panel { PolicyPanel }
+import ./views/second_press
 import ./views/studies { Studies }
 import ./views/timeline { Timeline }
 
@@ -15,7 +16,7 @@ with Background = InWorker {}
 view Page() {
   var shows_about = false
 
-  <main id="top" class="console dark">
+  <main id="top" class="console dark" on.mount={second_press.guard()}>
     <header>
       <h1>"Motorcycle Taxis in the Rain"</h1>
       <p>

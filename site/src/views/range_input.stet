@@ -1,5 +1,5 @@
-// The browser's slider, made safe to scroll from. Left to itself it jumps to a finger as that lands,
-// before anyone can tell whether it has come to set the slider or to scroll the page.
+// The browser's slider, made safe to scroll from. Left to itself it jumps to a finger as that
+// lands, before anyone can tell whether it has come to set the slider or to scroll the page.
 import browser
 
 // By the time a finger has gone this many pixels, the browser has decided whether it's scrolling.
@@ -50,5 +50,12 @@ pub view RangeInput(position: Int, on.choose: Int, ...input) {
     slider.on_touchcancel(_ => @finger = :away)
   }
 
-  <input type="range" min="0" ... value={position} on.input={offer(value)} on.mount={watch_fingers(element)}/>
+  <input
+    type="range"
+    min="0"
+    ...
+    value={position}
+    on.input={offer(value)}
+    on.mount={watch_fingers(element)}
+  />
 }
