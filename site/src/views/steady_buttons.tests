@@ -1,10 +1,11 @@
 // The buttons that are pressed in quick succession stay put on the screen.
-import test_tabs { wait }
+import random
+import test_tabs { BrowserTab, wait }
 import ../hand {
-  half_desk, middle_of, open_on, open_with_study, phone, press_on, scroll_down, scroll_until,
-  tablet,
+  Screen, half_desk, middle_of, open_on, open_with_study, phone, press_on, scroll_down,
+  scroll_until, tablet,
 }
-import ../page { text_of }
+import ../page { an_evening, text_of }
 
 with test_tabs
 
@@ -53,6 +54,65 @@ test "taps on one spot step through the pools, at the foot of a tablet's page" {
       wait(200ms)
       expect text_of(tab, ".clock b") == time
       expect (middle_of(tab, button).y - spot.y).abs() < 1.0
+    }
+  }
+}
+
+// The page scrolls by whole pixels, so a button may be off by a part of one.
+fn expect_to_stay(tab: BrowserTab, screen: Screen, button: Str, time: Duration) {
+  spot = middle_of(tab, button)
+  press_on(tab, screen, spot)
+  for pause in [0ms, time] {
+    wait(pause)
+    now = middle_of(tab, button)
+    expect now.x == spot.x and (now.y - spot.y).abs() < 1.0
+  }
+}
+
+// At some of these widths, words above the buttons take a line more or less as the clock moves.
+const screens = [
+  Screen { width: 320, height: 640, is_touch: true },
+  phone,
+  tablet,
+  half_desk,
+  Screen { width: 1110, height: 1200, is_touch: false },
+  Screen { width: 1440, height: 900, is_touch: false },
+]
+
+test "a pool's buttons stay put from any moment, wherever they are in any window" {
+  set_time_limit(600s)
+  tab = open_on(tablet)
+  tab.click("Inside a pool")
+  var rng = random.new(1)
+  for screen in screens {
+    tab.resize(screen.width, screen.height)
+    for button in ["Previous pool", "Next pool", "Find one where solving wins"] {
+      // The first is as the rain starts, and from the last Find goes back to a dry street.
+      for second in [600, rng.below(3600), 3590] {
+        tab.type("Time", "{second}")
+        wait(50ms)
+        scroll_until(tab, button, 180.0 + rng.float() * F64(screen.height - 240))
+        expect_to_stay(tab, screen, button, 50ms)
+      }
+    }
+  }
+}
+
+test "a study's buttons stay put as it's emptied and fills again, in any window" {
+  set_time_limit(600s)
+  tab = open_with_study(tablet, 1)
+  var rng = random.new(1)
+  for screen in screens {
+    tab.resize(screen.width, screen.height)
+    scroll_until(tab, "Run", 180.0 + rng.float() * 100.0)
+    for (button, time) in [
+      ("Run", 20ms),
+      ("Stop", 20ms),
+      ("Add", an_evening + 55ms),
+      ("Stop", 20ms),
+      ("Download", 20ms),
+    ] {
+      expect_to_stay(tab, screen, button, time)
     }
   }
 }
