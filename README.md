@@ -38,6 +38,8 @@ It's written in Stet, whose pages are experimental. It has only been tried in Ch
   a tap changes what's at its spot, as Watch does, then one on another control is ignored if it comes
   within 0.6 s and 40 px. So is a third that follows as quickly. Quick presses on a button that stays
   where it is all count, and so do keys.
+- **Run, Add, Stop, Download and a pool's three buttons stay put on the screen when they're pressed.**
+  If what's under them gets shorter, the page keeps that room empty until you scroll up.
 - Type a **Day** from 1 to 365, and press Enter or leave the field. Anything else changes nothing.
 - Click a passenger on a map, or the cross where one canceled, to follow them under both policies.
   Zooming and panning don't change who's followed. The zoom buttons cover a few corners in the

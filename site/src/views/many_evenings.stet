@@ -9,6 +9,7 @@ import ../state/studying
 import ./day_by_day { DayByDay }
 import ./recommendation { Recommendation }
 import ./settings_grid { Baseline }
+import ./steady_buttons { SteadyButtons }
 import ./study_grid { StudyGrid }
 import ./words
 
@@ -55,7 +56,7 @@ pub view ManyEvenings() {
           </button>
         }
       </div>
-      <div class="actions">
+      <SteadyButtons class="actions">
         <button class="primary" on.click={studying.run(@length)}>"Run"</button>
         // A button that's only marked as disabled keeps the keyboard's focus.
         <button aria-disabled={not studying.can_add} on.click={studying.add(@length)}>"Add"</button>
@@ -63,7 +64,7 @@ pub view ManyEvenings() {
         <button aria-disabled={@evenings.is_empty()} on.click={download()}>
           <Icon name={icons.download}/>"Download"
         </button>
-      </div>
+      </SteadyButtons>
     </div>
     <div>
       <p class="progress" role="status">

@@ -7,6 +7,7 @@ import ../state/experiment
 import ../state/playback
 import ../world/streets { Point, height, width }
 import ./shapes
+import ./steady_buttons { SteadyButtons }
 import ./street_map { StreetMap }
 import ./words
 
@@ -18,7 +19,7 @@ pub view PoolInspector() {
   live next_win = @wins.first_where(at => at > playback.now) else @wins.first()
 
   <div class="inspector">
-    <div class="steps">
+    <SteadyButtons class="steps">
       <button disabled={@number == 0} on.click={playback.stop_at(@run.rounds[@number - 1].roll.at)}>
         <Icon name={icons.chevron_left}/>"Previous pool"
       </button>
@@ -31,7 +32,7 @@ pub view PoolInspector() {
       <button disabled={@next_win is none} on.click={playback.stop_at(@next_win else return)}>
         <Icon name={icons.sparkles}/>"Find one where solving wins"
       </button>
-    </div>
+    </SteadyButtons>
     <PoolMap study={@study}/>
     <div class="working">
       <h3>

@@ -1,6 +1,6 @@
 // The buttons that are pressed in quick succession stay put on the screen.
 import random
-import test_tabs { BrowserTab, wait }
+import test_tabs { BrowserTab, css, wait }
 import ../hand {
   Screen, half_desk, middle_of, open_on, open_with_study, phone, press_on, scroll_down,
   scroll_until, tablet,
@@ -23,6 +23,11 @@ test "Stop is where it was after Run has emptied a study" {
   expect middle_of(tab, "Stop") == stop
   expect text_of(tab, "[role=tab][aria-selected=true]") == "Over many evenings"
   expect text_of(tab, ".slider b") == "2.0 km|10 s|160 riders"
+
+  // The room that held them up goes once it's out of sight.
+  kept = tab.bounding_box(css(".studies")).height
+  scroll_down(tab, -9000.0)
+  expect tab.bounding_box(css(".studies")).height < kept
 }
 
 test "taps on one spot step through the pools, at the foot of a tablet's page" {

@@ -1,5 +1,5 @@
 /* A fixed least height keeps the page from jumping as the tabs change. */
-.studies { min-height: 34rem; padding-top: 0.3rem; }
+.studies { min-height: max(34rem, var(--kept-height)); padding-top: 0.3rem; }
 .studies :global([role="tab"]) { font-size: 1.05rem; font-weight: 600; }
 .studies :global([role="tabpanel"]) { padding-top: 1rem; }
 .studies :global(tr) { --row-background: var(--panel); }

@@ -5,6 +5,7 @@ import ./many_evenings { ManyEvenings }
 import ./passenger_log { PassengerLog }
 import ./pool_inspector { PoolInspector }
 import ./settings_map { SettingsMap }
+import ./steady_buttons { SteadyPanel }
 
 table Tab    | label: Str {
   settings   | "When does waiting help?"
@@ -23,7 +24,7 @@ pub view Studies() {
     if tab == :pool { playback.pause() }
   }
 
-  <section class="panel studies" aria-label="A closer look">
+  <SteadyPanel class="panel studies" aria-label="A closer look">
     <tabs.Tabs
       id="studies"
       aria-label="A closer look"
@@ -41,5 +42,5 @@ pub view Studies() {
         :passengers => <PassengerLog/>
       }
     </tabs.Panel>
-  </section>
+  </SteadyPanel>
 }
