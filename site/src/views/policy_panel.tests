@@ -1,4 +1,4 @@
-import test_tabs { BrowserTab, css }
+import test_tabs { BrowserTab, css, open_tab }
 import ../dispatch/ledger { Leg }
 import ../page {
   canceled_by, completed_by, gave_up_by, is_carrying, is_driving_empty, open_at, path_of, pooled,
@@ -39,7 +39,8 @@ test "each side's figures, map and bar are those of its own policy" {
   expect text_of(tab, "{side} .empty-driving dd")
     == "{(empty / 1000.0).to_fixed(0)} km|{(100.0 * empty / (empty + loaded)).to_fixed(0)}% of distance"
   average = (2 * made.sum(sent => sent.pickup_seconds) / made.size + 1) / 2
-  expect text_of(tab, "{side} .pickup dd") == "{average / 60}:{(average % 60).zero_pad(2)}|minutes"
+  expect text_of(tab, "{side} .pickup dd")
+    == "{average / 60}:{(average % 60).zero_pad(2)}|minutes, as planned"
 
   carrying = made.count(sent => is_carrying(sent, now))
   driving_empty = made.count(sent => is_driving_empty(sent, now))
@@ -72,4 +73,34 @@ test "at 17:00 there's nothing to count yet" {
   tab = open_at(0)
   expect text_of(tab, ".pooled .figures dt + dd") == "0|0|0 km|–"
   expect tab.is_visible("0 of 160 riders busy, and 0 with a passenger")
+}
+
+test "Average pickup says that it's as planned, and How it works says what that counts" {
+  tab = open_at(3600)
+  expect text_of(tab, ".pickup dd") == "4:12|minutes, as planned|1:54|minutes, as planned"
+  tab.type("Time", "1800")
+  expect text_of(tab, ".pickup dd") == "2:48|minutes, as planned|1:44|minutes, as planned"
+  tab.click("How it works")
+  expect text_of(tab, "dialog").contains(
+    "counts every pickup that a rider has been sent on, at its whole planned length, even if it's"
+      + " canceled or still under way."
+  )
+  expect text_of(tab, "dialog").contains("counts only people who were picked up")
+}
+
+test "no figure or line under one is cut off, from a small phone to a desk" {
+  set_time_limit(300s)
+  tab = open_tab(each("/", "/?weather=monsoon&riders=240"))
+  tab.click("Pause")
+  tab.type("Time", "3600")
+
+  // Some of these only just have room for four figures in a row.
+  for across in [320, 390, 465, 480, 500, 701, 938, 954, 960, 1101, 1236, 1252, 1280, 1440] {
+    tab.resize(across, 800)
+    expect not tab.overflows_horizontally(css(".figures, .figures *"))
+    panels = tab.bounding_boxes(css(".figures"))
+    for i, last in tab.bounding_boxes(css(".pickup")) {
+      expect last.x + last.width <= panels[i].x + panels[i].width - 10.0
+    }
+  }
 }
