@@ -48,6 +48,10 @@ It's written in Stet, whose pages are experimental. It has only been tried in Ch
   table of pickup times that was solved, and says when that has to be scrolled. **Every passenger**
   lists each request's two outcomes, and is searched by number.
 
+**Average pickup** counts every pickup that a rider has been sent on, at its whole planned length, even
+if it's canceled or still under way. Leaving out the canceled ones would hide the longest. A study's
+passenger's wait counts only people who were picked up, so it can be the shorter of the two.
+
 The city and its numbers are made up, and were tuned so that a downpour just overloads the usual
 fleet. **How it works** on the page lists the assumptions. In this model, most of the gain over
 nearest rider comes from choosing the closest waiting request and from the radius. Waiting wins back

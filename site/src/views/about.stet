@@ -32,6 +32,13 @@ pub view About(on.close) {
       " wait this differs from nearest rider, since a rider who comes free takes the closest request"
       " and not the oldest."
     </p>
+    <h3>"Pickups and waits"</h3>
+    <p>
+      "Average pickup counts every pickup that a rider has been sent on, at its whole planned length,"
+      " even if it's canceled or still under way. Leaving out the canceled ones would hide the"
+      " longest. A study's passenger's wait counts only people who were picked up, so it can be the"
+      " shorter of the two."
+    </p>
     <h3>"The city"</h3>
     <ul>
       <li>

@@ -12,6 +12,7 @@ test "a picked setting's evenings are listed, and Watch puts one on the maps" {
   expect text_of(tab, ".standing")
     == "On completed trips, against the same radius with no wait, it was better on 8 evenings,"
       + " worse on 2 and tied on 0."
+  expect text_of(tab, ".day-by-day tbody tr:first-child > *").ends_with("|123 s vs 177 s|Watch")
 
   tab.click(cell_of("no radius, 30 s"))
   choose_measure(tab, "Cancellations")

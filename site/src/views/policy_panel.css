@@ -52,6 +52,11 @@ dt + dd {
 .bar .carrying { background: var(--carrying); }
 .bar .driving-empty { background: var(--empty); }
 
+/* Where four figures only just fit in a row, their words are a little smaller. */
+@container (440px < width < 475px) {
+  dt, dd + dd { font-size: 2.7cqw; }
+}
+
 @container (max-width: 440px) {
   .figures { grid-template-columns: 1fr 1fr; }
 }

@@ -64,7 +64,7 @@ view Figures(tally: Tally) {
       <dd>
         if fleet.average_pickup() is some(seconds) { {words.minutes(seconds)} } else { "–" }
       </dd>
-      <dd>"minutes"</dd>
+      <dd>"minutes, as planned"</dd>
     </div>
   </dl>
 }
