@@ -35,7 +35,7 @@ function connect(browser) {
 }
 
 // Calls `use` with the page, paused at 17:08:00. `media` has the values of any media features.
-export async function withPage({ width, height, isTouch = false, media = {} }, use) {
+export async function withPage({ width, height, pixelRatio = 1, isTouch = false, media = {} }, use) {
   const server = createServer(serve).listen(0, "127.0.0.1")
   const profile = mkdtempSync(join(tmpdir(), "taxis-"))
   const flags = ["--headless", "--remote-debugging-pipe", `--user-data-dir=${profile}`]
@@ -69,7 +69,7 @@ export async function withPage({ width, height, isTouch = false, media = {} }, u
 
     const features = Object.entries({ "prefers-reduced-motion": "reduce", ...media })
     await send("Emulation.setEmulatedMedia", { features: features.map(([name, value]) => ({ name, value })) })
-    await send("Emulation.setDeviceMetricsOverride", { width, height, deviceScaleFactor: 1, mobile: isTouch })
+    await send("Emulation.setDeviceMetricsOverride", { width, height, deviceScaleFactor: pixelRatio, mobile: isTouch })
     await send("Emulation.setTouchEmulationEnabled", { enabled: isTouch })
     await send("Page.navigate", { url: `http://127.0.0.1:${server.address().port}/` })
     await until(() => document.querySelector("#play") !== null)
