@@ -73,10 +73,53 @@ async function checkHandle(page, theme) {
   expectAtLeast(7, contrast((await shades(page, [round]))[0]), `${theme}: the timeline's handle`)
 }
 
+// Every word that's showing can be read, other than those of a control that's off.
+async function checkWords(page, name) {
+  const words = await page.run(() => {
+    const found = [], walker = document.createTreeWalker(document.body, NodeFilter.SHOW_TEXT)
+    while (walker.nextNode()) {
+      const text = walker.currentNode, range = new Range()
+      range.selectNode(text)
+      const [box] = range.getClientRects()
+      const isLeftOut = text.parentElement.closest(":disabled, [aria-disabled=true], .sr-only, svg")
+      if (!box || box.width < 2 || !text.data.trim() || isLeftOut) continue
+      const onTop = document.elementFromPoint(box.x + box.width / 2, box.y + box.height / 2)
+      if (text.parentElement.contains(onTop)) found.push({ ...box.toJSON(), text: text.data })
+    }
+
+    return found
+  })
+
+  assert.ok(words.length > 100)
+  for (const [i, found] of (await shades(page, words)).entries()) {
+    expectAtLeast(4.5, contrast(found), `${name}: "${words[i].text}"`)
+  }
+}
+
+// Each mark that's drawn in the page's own colors shows on what's behind it, which is the commonest
+// shade of its box while it's hidden.
+async function checkMarks(page, theme) {
+  for (const selector of ["polyline.nearest", "polyline.pooled", ".legend .waiting", ".bar"]) {
+    const box = await page.run(selector => {
+      const mark = document.querySelector(selector)
+      return (mark.closest("svg") ?? mark).getBoundingClientRect().toJSON()
+    }, selector)
+
+    const show = value => page.run((it, value) => { document.querySelector(it).style.visibility = value }, selector, value)
+    const [shown] = await shades(page, [box])
+    await show("hidden")
+    const [hidden] = await shades(page, [box])
+    await show("")
+    const own = shown.filter(shade => !hidden.includes(shade))
+    expectAtLeast(3, Math.max(1, ...own.map(shade => contrast([shade, hidden[0]]))), `${theme}: ${selector}`)
+  }
+}
+
 async function check(page, theme) {
   await checkHandle(page, theme)
   await page.until(() => document.querySelectorAll(".cell").length === 49)
   await checkGrid(page, `${theme} heat map`, ["1,168", "+10"], ["b", "small"])
+  await checkWords(page, `${theme} heat map`)
 
   await click(page, "Over many evenings")
   await click(page, "5")
@@ -84,6 +127,21 @@ async function check(page, theme) {
   await page.until(() => document.querySelector(".progress").textContent.includes("5 of 5"))
   assert.equal((await boxesOf(page, `${chosen} .mark-better`)).length, 1)
   await checkGrid(page, `${theme} study`, ["1,183.6", "+6.0"], ["b", "small", ".mark"])
+  await checkWords(page, `${theme} study`)
+
+  // At 18:00 no part of a chart is dimmed.
+  await page.run(() => document.querySelector("[aria-label=Time]").focus())
+  await page.send("Input.dispatchKeyEvent", { type: "keyDown", key: "End", windowsVirtualKeyCode: 35 })
+  await page.until(() => document.querySelector(".clock b").textContent === "18:00:00")
+  await checkMarks(page, theme)
+
+  await click(page, "Inside a pool")
+  await click(page, "Find one where solving wins")
+  await checkWords(page, `${theme} pool`)
+  await checkMarked(page, `${theme}: a pool's match`, "td.solved", "td:not(.solved)")
+
+  await click(page, "Every passenger")
+  await checkWords(page, `${theme} passengers`)
 }
 
 for (const theme of ["light", "dark"]) {
