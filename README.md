@@ -40,6 +40,8 @@ It's written in Stet, whose pages are experimental. It has only been tried in Ch
   where it is all count, and so do keys.
 - **Run, Add, Stop, Download and a pool's three buttons stay put on the screen when they're pressed.**
   If what's under them gets shorter, the page keeps that room empty until you scroll up.
+- In a high-contrast theme, a grid's chosen cell has the theme's two colors swapped, and the timeline's
+  handle has the color of its text. The maps, the charts and their keys keep their own colors.
 - Type a **Day** from 1 to 365, and press Enter or leave the field. Anything else changes nothing.
 - Click a passenger on a map, or the cross where one canceled, to follow them under both policies.
   Zooming and panning don't change who's followed. The zoom buttons cover a few corners in the

@@ -26,3 +26,8 @@ figcaption span { color: var(--policy); font-weight: 600; }
 .grid { stroke: var(--line); }
 polyline { stroke: var(--policy); stroke-width: 2.5; stroke-linejoin: round; }
 polyline.nearest { stroke-width: 2; stroke-dasharray: 4 3; }
+
+/* A high-contrast theme leaves the lines' colors alone, so they keep the ground that they need. */
+@media (forced-colors: active) {
+  svg { forced-color-adjust: none; background: var(--panel); }
+}

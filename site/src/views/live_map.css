@@ -41,3 +41,8 @@ path { fill: none; stroke-linecap: round; stroke-linejoin: round; }
 @media (max-width: 1100px) {
   .legend { justify-content: start; column-gap: 0.8rem; }
 }
+
+/* The key's marks keep the dark ground that they have on the maps. */
+@media (forced-colors: active) {
+  .legend svg { forced-color-adjust: none; border-radius: 3px; background: var(--panel); }
+}

@@ -48,6 +48,7 @@ dt + dd {
   overflow: hidden;
   border-radius: 3px;
   background: var(--free);
+  forced-color-adjust: none;
 }
 .bar .carrying { background: var(--carrying); }
 .bar .driving-empty { background: var(--empty); }

@@ -78,3 +78,10 @@ td { border-radius: 3px; background: #ffffff0d; }
 @media (max-width: 800px) {
   .inspector { grid-template-columns: minmax(0, 1fr); }
 }
+
+/* Only their colors tell these apart, so a high-contrast theme mustn't take those away. */
+@media (forced-colors: active) {
+  li.solved::before, td.solved, .pool-map span { forced-color-adjust: none; }
+  td.in-order { outline-color: CanvasText; }
+  .pool-map span { padding-inline: 0.25rem; border-radius: 3px; background: black; }
+}

@@ -35,3 +35,9 @@
 @media (max-width: 800px) {
   .axis, .cell { font-size: 0.72rem; }
 }
+
+/* The look leaves a pressed button's colors to us. The chosen cell swaps the theme's own two. */
+@media (forced-colors: active) {
+  .cell[aria-pressed="true"] { outline-color: Highlight; background: ButtonText; color: ButtonFace; }
+  .cell[aria-pressed="true"] :global(*) { background: none; color: inherit; }
+}

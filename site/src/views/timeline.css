@@ -56,3 +56,8 @@
   .clock b { font-size: 1.2rem; }
   .strip { order: 1; flex-basis: 100%; height: 2rem; }
 }
+
+@media (forced-colors: active) {
+  .time::-webkit-slider-thumb { background: CanvasText; }
+  .time::-moz-range-thumb { background: CanvasText; }
+}
