@@ -7,7 +7,7 @@ mostly empty.
 
     stet run --watch    # serves it at http://127.0.0.1:8080
     stet prove          # proves the claims
-    stet test           # runs the tests, some of them in Chromium
+    stet test --scripts # runs the tests, the page's in Chromium, and the scripts in site/test
     stet release        # writes the site to site/dist
 
 It's written in Stet, whose pages are experimental. It has only been tried in Chromium.
@@ -25,6 +25,8 @@ It's written in Stet, whose pages are experimental. It has only been tried in Ch
   recover.
 - **The keyboard can't pick a passenger by place.** It can follow anyone from the list, which doesn't
   say where they are. Only a pointer can ask whose mark is at a spot on the map.
+- **A pool's buttons can still shift by a line in a very tall, narrow window.** That takes one that
+  shows the top of the page as well, since there's then no scrolling to make up for words that wrap.
 
 ## Using it
 
@@ -189,6 +191,10 @@ These are proved too:
 - The rounding of means, the naming of a study's days, the CSV file, and the typed day and limit.
 - Whom a click picks. A test clicks every mark at generated moments. Others check that zooming keeps
   the passenger, that nothing else covers the maps, and that the keyboard's focus stays in sight.
+- That scrolling changes nothing, that a quick second press is ignored, and that buttons stay put. Page
+  tests swipe from each kind of control, and press spots of the screen in windows of many sizes. A
+  script stops a gliding page with a finger. All touch is emulated, and no real phone was tried.
+- High contrast. A script measures the pixels of the words and marks in an emulated light and dark theme.
 - What's drawn: the figures, maps, charts and sentences. Page tests read them back, and compare them
   with answers worked out from the matches or by hand.
 
@@ -197,7 +203,7 @@ against a separate min-cost flow solver, and each ride against the streets.
 
 ## The code
 
-It's all in site/src. Only state/, views/ and app.stet have vars or views.
+It's all in site/src, but for the test scripts in site/test. Only state/, views/ and app.stet have vars or views.
 
 | Folder | What it has |
 |-|-|
@@ -210,4 +216,5 @@ It's all in site/src. Only state/, views/ and app.stet have vars or views.
 The page uses Stet's look, icons, tabs, dialog, zoomable, gestures and data_table. It leaves
 data_table for the heat map, a study's grid and a pool's pickup times, since those are grids whose two
 axes are both data, and not rows to sort or filter. It leaves tooltips and shortcuts, since every
-control is labeled and works from the keyboard.
+control is labeled and works from the keyboard. Its sliders are the browser's own, since range_slider
+has two thumbs. They don't use gestures, which needs a control that the page can't be scrolled from.
