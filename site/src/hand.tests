@@ -42,9 +42,19 @@ pub fn experiment_on(tab: BrowserTab) -> Text {
 
 pub fn scrolled(tab: BrowserTab) -> F64 { -tab.bounding_box(css("#top")).y }
 
+// The browser scrolls on a thread of its own, and on a busy machine the page hears of it late.
+fn wait_until_still(tab: BrowserTab) {
+  var place = scrolled(tab), steady_readings = 0
+  while steady_readings < 4 {
+    wait(10ms)
+    steady_readings = if scrolled(tab) == place { steady_readings + 1 } else { 0 }
+    place = scrolled(tab)
+  }
+}
+
 pub fn scroll_down(tab: BrowserTab, pixels: F64) {
   tab.scroll_by(css(".clock"), 0.0, pixels)
-  wait(50ms)
+  wait_until_still(tab)
 }
 
 // Scrolls until the target is this far from the top of the window, or as near to that as it goes.
@@ -83,6 +93,7 @@ pub fn swipe(tab: BrowserTab, from: Spot, across: F64, down: F64) {
   put_finger(tab, from)
   move_finger(tab, Spot { x: from.x + across, y: from.y + down })
   tab.finger_up()
+  wait_until_still(tab)
 }
 
 pub fn press_on(tab: BrowserTab, screen: Screen, spot: Spot) {
