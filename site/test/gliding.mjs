@@ -14,13 +14,15 @@ await withPage({ width: 390, height: 800, isTouch: true }, async ({ send, run })
   async function flick() {
     const start = Date.now() / 1000
     await touch("touchStart", [{ x: 5, y: 700 }], start)
-    for (let i = 1; i <= 5; i++) await touch("touchMove", [{ x: 5, y: 700 - 80 * i }], start + i / 100)
-    await touch("touchEnd", [], start + 0.055)
+    for (let i = 1; i <= 5; i++) await touch("touchMove", [{ x: 5, y: 700 - 80 * i }], start + i / 50)
+    await touch("touchEnd", [], start + 0.105)
   }
 
+  // This is where the timeline is once it has stuck to the top.
+  const timelineY = await run(() => document.querySelector(".strip").offsetTop + 15)
+
   async function tapTimeline() {
-    const y = await run(() => document.querySelector(".strip").getBoundingClientRect().y + 15)
-    await touch("touchStart", [{ x: 195, y }])
+    await touch("touchStart", [{ x: 195, y: timelineY }])
     await touch("touchEnd", [])
   }
 
