@@ -29,10 +29,9 @@ pub view RangeInput(position: Int, on.choose: Int, ...input) {
     @held = none
   }
 
-  fn move(event: TouchEvent) {
+  fn move(event: browser.PointerEvent) {
     :landed(x, y, _) = @finger else return
-    touch = event.target_touches.first() else panic("a touch has a finger")
-    (across, down) = ((touch.client_x - x).abs(), (touch.client_y - y).abs())
+    (across, down) = ((event.client_x - x).abs(), (event.client_y - y).abs())
     if max(across, down) < deciding_distance { return }
     @finger = if across > down { :dragging } else { :scrolling }
   }
@@ -43,7 +42,7 @@ pub view RangeInput(position: Int, on.choose: Int, ...input) {
 
   fn watch_fingers(slider: HTMLElement) {
     slider.on_touchstart(event => land(event), passive: false)
-    slider.on_touchmove(event => move(event), passive: true)
+    slider.on_pointermove(event => move(event))
     slider.on_pointerup(_ => lift())
     slider.on_pointercancel(_ => if @finger is not :away { @finger = :scrolling })
     slider.on_touchend(_ => @finger = :away)
