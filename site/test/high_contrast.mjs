@@ -5,8 +5,15 @@ import { withPage } from "./chromium.mjs"
 
 const faults = []
 
+// Waits until the last change is drawn, and every color that it set fading has arrived.
+async function settle(page) {
+  await page.run(() => new Promise(done => requestAnimationFrame(() => requestAnimationFrame(done))))
+  await page.until(() => document.getAnimations().every(it => it.playState !== "running"))
+}
+
 // The shades in each box, commonest first. A shade is a luminance plus the 0.05 of WCAG's ratio.
 async function shades(page, boxes) {
+  await settle(page)
   const { data } = await page.send("Page.captureScreenshot")
   return page.run(async (png, boxes) => {
     const picture = await createImageBitmap(new Blob([Uint8Array.from(atob(png), c => c.charCodeAt(0))]))
@@ -38,10 +45,10 @@ const textsOf = (page, selector) => page.run(
   selector,
 )
 
-const click = (page, label) => page.run(
-  label => [...document.querySelectorAll("button")].find(it => it.textContent === label).click(),
-  label,
-)
+async function click(page, label) {
+  await page.run(label => [...document.querySelectorAll("button")].find(it => it.textContent === label).click(), label)
+  await settle(page)
+}
 
 function expectAtLeast(least, ratio, what) {
   if (!(ratio >= least)) faults.push(`${what} has a contrast of ${ratio.toFixed(1)}, and needs ${least.toFixed(1)}`)
