@@ -151,9 +151,9 @@ async function check(page, theme) {
   await checkWords(page, `${theme} passengers`)
 }
 
-for (const theme of ["light", "dark"]) {
+await Promise.all(["light", "dark"].map(theme => {
   const media = { "forced-colors": "active", "prefers-color-scheme": theme }
-  await withPage({ width: 1440, height: 2300, pixelRatio: 2, media }, page => check(page, theme))
-}
+  return withPage({ width: 1440, height: 2300, pixelRatio: 2, media }, page => check(page, theme))
+}))
 
 assert.deepEqual(faults, [])
