@@ -1,5 +1,5 @@
 import test_tabs { BrowserTab, css, open_blank_tab, open_tab, wait }
-import ./page {
+import ./testing/page {
   an_evening, cell_of, choose_measure, open_at, open_evenings, path_of, run_for, text_of,
 }
 

@@ -1,11 +1,11 @@
 // Scrolling the page never changes a setting, the evening, the clock or the study.
 import random
 import test_tabs { BrowserTab, css, wait }
-import ./hand {
+import ./testing/hand {
   Spot, experiment_on, half_desk, middle_of, move_finger, open_on, open_with_study, phone, press_on,
   put_finger, right_end_of, scroll_down, scroll_until, scrolled, swipe,
 }
-import ./page { text_of }
+import ./testing/page { text_of }
 
 with test_tabs
 

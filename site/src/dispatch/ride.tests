@@ -1,17 +1,10 @@
-import ../world/evening { Request }
+import ../testing/samples { asking }
 import ../world/streets { corner_at }
 import ../world/weather { Storm }
 
 // The rider is eight blocks west of the passenger, along one avenue.
 fn sent(city: City, storm: Storm, now: Int, patience: Int) -> Match {
-  request = Request {
-    at: now,
-    origin: corner_at(8, 7),
-    destination: corner_at(8, 12),
-    match_by: now + 1,
-    pickup_by: now + patience,
-  }
-
+  request = asking(now, 8, for_match: 1, for_pickup: patience)
   send(city, Evening.of(storm, [request], []), 4, corner_at(0, 7), 0, now)
 }
 

@@ -1,28 +1,14 @@
 import random
+import ../testing/samples { asking, on_avenue, pooled }
 import ../world/evening { Request, Scenario }
-import ../world/streets { Corner, corner_at }
+import ../world/streets { Corner }
 import ../world/weather { Storm }
 import ./ledger { Leg, Match }
-import ./policy { Settings, no_limit }
-
-// These are all on one avenue, where a block is about 200 meters.
-fn on_avenue(column: Int) -> Corner { corner_at(column, 7) }
-
-fn asking(at: Int, column: Int) -> Request {
-  Request {
-    at,
-    origin: on_avenue(column),
-    destination: corner_at(8, 12),
-    match_by: at + 60,
-    pickup_by: at + 600,
-  }
-}
+import ./policy { no_limit }
 
 fn pairs(run: Run) -> List<(Int, Int, Int)> {
   run.ledger.matches.map(made => (made.made_at(), Int(made.request), Int(made.rider)))
 }
-
-fn pooled(radius: Int, window: Int) -> Policy { :pooled(Settings { radius, window }) }
 
 test "waiting ten seconds saves a long pickup" {
   city = City()

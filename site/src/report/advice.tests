@@ -1,11 +1,10 @@
 import ../dispatch/policy { no_limit }
-import ../page { usual }
+import ../testing/samples { downpours, usual }
 import ./measures { Figures }
-import ./samples { downpours }
 
 fn at(radius: Int, window: Int) -> Settings { Settings { radius, window } }
 
-test "ten downpours give the ticket's advice at each limit" {
+test "over ten downpours, a tighter limit on the wait gets a smaller radius, and then no setting" {
   set_time_limit(120s)
   evenings = downpours(10)
   expect Advice.of(evenings, :any_wait) == :recommended(at(1500, 1), [at(1500, 10), at(1500, 5)])

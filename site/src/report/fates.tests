@@ -1,6 +1,6 @@
 import ../dispatch/policy { Settings }
+import ../testing/samples { small_run }
 import ../world/city { City }
-import ./samples { small_run }
 
 test "each passenger's fate under one policy is set beside the other's" {
   city = Frozen.of(City())

@@ -1,7 +1,6 @@
-import ../dispatch/policy { Policy, Settings }
+import ../testing/samples { pooled, run_of, small_run, usual }
 import ../world/streets { corner_at }
 import ../world/weather { Second }
-import ./samples { downpour_run, small_run }
 
 test "a journey's route leads to the passenger, then to their destination, and then ends" {
   city = City()
@@ -64,13 +63,7 @@ fn is_theirs(city: City, run: Run, request: Size, clock: F64, point: Point) -> B
 test "a click right on any mark picks someone whose mark is there" (left: Second, is_pooled: Bool) {
   set_time_limit(120s)
   city = City()
-  policy: Policy = if is_pooled {
-    :pooled(Settings { radius: 700, window: 45 })
-  } else {
-    :nearest_rider
-  }
-
-  run = downpour_run(city, policy)
+  run = run_of(usual, if is_pooled { pooled(700, 45) } else { :nearest_rider })
 
   // Small numbers are drawn most often, and the map is fuller late in the hour.
   clock = F64(3600 - left) - 0.25

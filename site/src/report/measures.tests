@@ -1,8 +1,6 @@
-import ../dispatch/policy { Settings, no_limit }
+import ../testing/samples { asking, on_avenue, pooled, run_of, small_run, usual }
 import ../world/city { City }
-import ../world/evening { Evening, Request }
-import ../world/streets { corner_at }
-import ./samples { downpour_run, small_run }
+import ../world/evening { Evening }
 
 test "those who cancel or give up have no part in the wait" {
   // The only one who's carried asks at second 10, and is picked up at 56.
@@ -12,11 +10,9 @@ test "those who cancel or give up have no part in the wait" {
 
 // Everyone has a rider at their own corner, so they wait only for the next pool to close.
 fn wait_of(asked_at: [Int]) -> Int {
-  (origin, destination) = (corner_at(8, 7), corner_at(8, 12))
-  requests =
-    asked_at.map(at => Request { at, origin, destination, match_by: at + 70, pickup_by: at + 400 })
-  evening = Evening.of(:dry, requests, List.filled(asked_at.size, origin))
-  Figures.at_end(Run(City(), evening, :pooled(Settings { radius: 400, window: 60 }))).wait
+  requests = asked_at.map(at => asking(at, 8, for_match: 70, for_pickup: 400))
+  evening = Evening.of(:dry, requests, List.filled(asked_at.size, on_avenue(8)))
+  Figures.at_end(Run(City(), evening, pooled(400, 60))).wait
 }
 
 test "the wait starts at the request, and its mean is to the nearest second, halves up" {
@@ -26,11 +22,10 @@ test "the wait starts at the request, and its mean is to the nearest second, hal
 
 test "someone who's picked up at 18:00 sharp counts" { expect wait_of([50, 3570]) == 20 }
 
-test "the figures of the usual evening are the ticket's" {
-  city = City()
-  expect Figures.at_end(downpour_run(city, :nearest_rider))
+test "on the usual evening, the smallest radius cuts empty driving and the wait, and adds no trips" {
+  expect Figures.at_end(run_of(usual, :nearest_rider))
     == Figures { trips: 859, cancellations: 382, empty_km: 1596, wait: 177 }
-  expect Figures.at_end(downpour_run(city, :pooled(Settings { radius: 400, window: 1 })))
+  expect Figures.at_end(run_of(usual, pooled(400, 1)))
     == Figures { trips: 853, cancellations: 447, empty_km: 174, wait: 34 }
 }
 

@@ -1,29 +1,20 @@
-import ../dispatch/policy { Policy, Settings }
+import ../testing/samples { asking, on_avenue, pooled }
 import ../world/evening { Evening, Request }
 import ../world/streets { corner_at }
 
-fn asking(column: Int) -> Request {
-  Request {
-    at: 12,
-    origin: corner_at(column, 7),
-    destination: corner_at(8, 12),
-    match_by: 25,
-    pickup_by: 600,
-  }
-}
-
-fn pooled(radius: Int) -> Policy { :pooled(Settings { radius, window: 10 }) }
+// They're in the pool that closes at second 20, and in no other.
+fn in_second_pool(column: Int) -> Request { asking(12, column, for_match: 13, for_pickup: 588) }
 
 // Two passengers ask in the second pool. Both are nearest to the rider at column 8, but only the
 // first is within a kilometer of the one at column 2. A third is out of everyone's reach.
 fn contested(city: City, radius: Int) -> Run {
-  requests = [6, 9, 25].map(asking)
-  evening = Evening.of(:dry, requests, [corner_at(2, 7), corner_at(0, 19), corner_at(8, 7)])
-  Run(city, evening, pooled(radius))
+  requests = [6, 9, 25].map(in_second_pool)
+  evening = Evening.of(:dry, requests, [on_avenue(2), corner_at(0, 19), on_avenue(8)])
+  Run(city, evening, pooled(radius, 10))
 }
 
 fn seconds(city: City, from: Int, to: Int) -> Int {
-  city.meters(corner_at(from, 7), corner_at(to, 7)).ceil_div(8)
+  city.meters(on_avenue(from), on_avenue(to)).ceil_div(8)
 }
 
 test "solving makes a match that taking requests in order misses" {
@@ -47,15 +38,15 @@ test "a pool with as many matches is a win if solving saves a minute, and not if
 
   // The lone rider is at column 8, and the second to ask is right there.
   (column, won) = each((6, false), (5, true))
-  requests = [column, 8].map(origin => asking(origin))
-  run = Run(city, Evening.of(:dry, requests, [corner_at(8, 7)]), pooled(2000))
+  requests = [column, 8].map(origin => in_second_pool(origin))
+  run = Run(city, Evening.of(:dry, requests, [on_avenue(8)]), pooled(2000, 10))
   expect PoolStudy(city, run, 2).seconds_saved() == seconds(city, 8, column)
   expect (seconds(city, 8, column) >= 60) == won and wins(city, run).has(20) == won
 }
 
 test "the table has a passenger's three nearest riders, and not the fourth" {
   city = City()
-  starts = [3, 8, 1, 9, 6].map(column => corner_at(column, 7))
-  run = Run(city, Evening.of(:dry, [asking(8)], starts), pooled(2000))
+  starts = [3, 8, 1, 9, 6].map(column => on_avenue(column))
+  run = Run(city, Evening.of(:dry, [in_second_pool(8)], starts), pooled(2000, 10))
   expect PoolStudy(city, run, 2).notable_riders() == [1, 3, 4]
 }

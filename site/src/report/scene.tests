@@ -1,6 +1,6 @@
-import ../dispatch/policy { Policy, Settings }
+import ../dispatch/policy { Policy }
+import ../testing/samples { pooled, run_of, small_run, usual }
 import ../world/streets { corner_at }
-import ./samples { downpour_run, small_run }
 import ./tally { Tally }
 
 test "riders start at their corners, and stay where their last ride ended" {
@@ -63,8 +63,8 @@ fn everyone(scene: Scene) -> List<Point> {
 
 test "the map shows as many of each kind as the figures count" {
   city = City()
-  policy = each(Policy.nearest_rider, Policy.pooled(Settings { radius: 1000, window: 20 }))
-  run = downpour_run(city, policy)
+  policy = each(Policy.nearest_rider, pooled(1000, 20))
+  run = run_of(usual, policy)
   for now in 0..=3600 by 97 {
     (scene, tally) = (Scene.at(city, run, F64(now) + 0.5), Tally.at(run, now))
     expect (scene.free.size, scene.driving_empty.size, scene.carrying.size, scene.waiting.size)

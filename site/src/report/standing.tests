@@ -1,6 +1,5 @@
 import ../dispatch/policy { no_limit }
-import ../page { pooled }
-import ./samples { downpours }
+import ../testing/samples { downpours, pooled }
 
 // A setting's total, that less the total of the same radius with no wait, and how the two stand.
 fn against_no_wait(
@@ -16,7 +15,7 @@ fn against_no_wait(
 
 fn of_ten(better: Int, worse: Int) -> Standing { Standing { evenings: 10, better, worse } }
 
-test "ten downpours have the ticket's totals and standings, on every measure" {
+test "over ten downpours, a wait is totaled and stands against no wait, on every measure" {
   set_time_limit(120s)
   evenings = downpours(10)
   expect against_no_wait(evenings, 2000, 10, :trips) == (11_746, 20, of_ten(8, 2))
@@ -27,7 +26,7 @@ test "ten downpours have the ticket's totals and standings, on every measure" {
   expect against_no_wait(evenings, 1000, 5, :wait) == (745, 20, of_ten(0, 8))
 }
 
-test "twenty downpours have the ticket's totals and standings" {
+test "over twenty downpours the usual wait loses trips, and wider radii mostly gain by waiting" {
   set_time_limit(120s)
   evenings = downpours(20)
   expect against_no_wait(evenings, 2000, 10, :trips).1 == -45

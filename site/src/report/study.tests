@@ -1,6 +1,5 @@
 import ../dispatch/comparison { Comparison }
-import ../dispatch/policy { Settings }
-import ./samples { finished, study_of }
+import ../testing/samples { finished, pooled, study_of }
 
 const monsoon = Scenario { storm: :monsoon, fleet_size: 220, day: 363 }
 
@@ -9,7 +8,7 @@ test "a study goes on round the year's end" {
   evenings = study_of(monsoon, 5).evenings
   expect evenings.map(results => results.scenario)
     == [363, 364, 365, 1, 2].map(day => Scenario { ..monsoon, day })
-  expect evenings.map(results => results.under(:pooled(Settings { radius: 1000, window: 5 })).trips)
+  expect evenings.map(results => results.under(pooled(1000, 5)).trips)
     == [1408, 1422, 1452, 1417, 1486]
 }
 

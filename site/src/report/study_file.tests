@@ -1,6 +1,6 @@
-import ./samples { downpours, study_of }
+import ../testing/samples { downpours, study_of }
 
-test "the file of ten downpours has the ticket's lines" {
+test "the file of ten downpours has a header, and then a line for each run" {
   set_time_limit(120s)
   file = text(downpours(10))
   expect file.lines().size == 501

@@ -1,6 +1,6 @@
-import ../dispatch/policy { Policy, Settings, no_limit }
+import ../dispatch/policy { Policy, no_limit }
+import ../testing/samples { pooled, run_of, small_run, usual }
 import ../world/city { City }
-import ./samples { downpour_run, small_run }
 import ./stage { Stage }
 
 // In the small run, at 8 meters a second:
@@ -45,14 +45,13 @@ test "before anyone has moved, there's no average and no share" {
 }
 
 test "in a downpour, the nearest-rider fleet is fully busy and mostly empty" {
-  fleet = Tally.at(downpour_run(City(), :nearest_rider), 2100).fleet
+  fleet = Tally.at(run_of(usual, :nearest_rider), 2100).fleet
   expect fleet.free() == 0 and fleet.driving_empty > 2 * fleet.carrying
 }
 
 test "with no radius, a short wait serves more people than none, or than a long one" {
-  city = City()
   served = [1, 20, 60].map(window => {
-    run = downpour_run(city, :pooled(Settings { radius: no_limit, window }))
+    run = run_of(usual, pooled(no_limit, window))
     Tally.at(run, hour).passengers.completed
   })
 
@@ -60,8 +59,8 @@ test "with no radius, a short wait serves more people than none, or than a long 
 }
 
 test "a history's riders and passengers agree at every step" {
-  policy = each(Policy.nearest_rider, Policy.pooled(Settings { radius: 1500, window: 10 }))
-  steps = history(downpour_run(City(), policy))
+  policy = each(Policy.nearest_rider, pooled(1500, 10))
+  steps = history(run_of(usual, policy))
   expect steps.size == 121
   for step in steps {
     (fleet, passengers) = (step.fleet, step.passengers)

@@ -1,6 +1,8 @@
 import test_tabs { BrowserTab, css }
 import ../dispatch/policy { Policy, no_limit }
-import ../page { completed_by, open_at, pooled, run_of, text_of, usual }
+import ../testing/page { open_at, text_of }
+import ../testing/recount { completed_by }
+import ../testing/samples { pooled, run_of, usual }
 
 with test_tabs
 

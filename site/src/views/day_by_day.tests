@@ -1,5 +1,7 @@
 import test_tabs { BrowserTab, css, wait }
-import ../page { add_for, an_evening, cell_of, choose_measure, open_evenings, run_for, text_of }
+import ../testing/page {
+  add_for, an_evening, cell_of, choose_measure, open_evenings, run_for, text_of,
+}
 
 with test_tabs
 

@@ -1,9 +1,9 @@
 import test_tabs { BrowserTab, css, wait }
-import ../page {
+import ../state/background { Background }
+import ../testing/page {
   NoWorker, add_for, an_evening, cell_of, choose_measure, open_evenings, run_for, text_of,
 }
-import ../report/samples { downpours }
-import ../state/background { Background }
+import ../testing/samples { downpours }
 
 with test_tabs
 

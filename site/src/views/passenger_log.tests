@@ -1,6 +1,8 @@
 import test_tabs { css }
 import ../dispatch/run { Run }
-import ../page { is_carrying, open_at, pooled, run_of, text_of, usual }
+import ../testing/page { open_at, text_of }
+import ../testing/recount { is_carrying }
+import ../testing/samples { pooled, run_of, usual }
 
 with test_tabs
 

@@ -1,9 +1,8 @@
 import test_tabs { BrowserTab, css, open_tab }
 import ../dispatch/ledger { Leg }
-import ../page {
-  canceled_by, completed_by, gave_up_by, is_carrying, is_driving_empty, open_at, path_of, pooled,
-  run_of, text_of, usual,
-}
+import ../testing/page { open_at, path_of, text_of }
+import ../testing/recount { canceled_by, completed_by, gave_up_by, is_carrying, is_driving_empty }
+import ../testing/samples { pooled, run_of, usual }
 import ./shapes
 import ../world/streets
 

@@ -1,5 +1,6 @@
 import test_tabs { BrowserTab, css, open_tab, wait }
-import ../page { open_at, path_of, pooled, run_of, text_of, usual }
+import ../testing/page { open_at, path_of, text_of }
+import ../testing/samples { pooled, run_of, usual }
 import ../world/city { City }
 import ../world/streets { Corner }
 

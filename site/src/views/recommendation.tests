@@ -1,5 +1,5 @@
 import test_tabs { BrowserTab, css, wait }
-import ../page { an_evening, choose_measure, open_evenings, run_for, text_of }
+import ../testing/page { an_evening, choose_measure, open_evenings, run_for, text_of }
 
 with test_tabs
 
@@ -8,7 +8,7 @@ const limit_field = "Longest passenger's wait, in seconds"
 // The recommended setting, and then those that are about as good.
 fn advised(tab: BrowserTab) -> Text { text_of(tab, ".recommendation button") }
 
-test "ten downpours give the ticket's recommendation at each limit, without running again" {
+test "the recommendation of ten downpours follows the typed limit, without running again" {
   set_time_limit(300s)
   tab = open_evenings()
   run_for(tab, 10)

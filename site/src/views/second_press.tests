@@ -1,11 +1,11 @@
 // A quick second press never acts on a control that the first press moved under it.
 import random
 import test_tabs { BoundingBox, BrowserTab, css, wait }
-import ../hand {
+import ../testing/hand {
   Screen, Spot, experiment_on, half_desk, middle_of, open_on, open_with_study, phone, press_on,
   right_end_of, scroll_down, scroll_until, scrolled, tablet,
 }
-import ../page { text_of }
+import ../testing/page { text_of }
 
 with test_tabs
 

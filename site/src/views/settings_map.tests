@@ -1,6 +1,8 @@
 import test_tabs { BrowserTab, css, open_tab, wait }
-import ../page { NoWorker, completed_by, open_at, pooled, run_of, text_of, usual }
 import ../state/background { Background }
+import ../testing/page { NoWorker, open_at, text_of }
+import ../testing/recount { completed_by }
+import ../testing/samples { pooled, run_of, usual }
 import ../world/evening { Scenario }
 
 with test_tabs

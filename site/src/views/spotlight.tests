@@ -1,6 +1,6 @@
 import test_tabs { BoundingBox, BrowserTab, css, wait }
-import ../page { open_at, path_of, pooled, run_of, text_of, usual }
-import ../report/samples { small_run }
+import ../testing/page { open_at, path_of, text_of }
+import ../testing/samples { pooled, run_of, small_run, usual }
 import ../world/city { City }
 
 test "the story tells each stage of each passenger's evening" {

@@ -1,11 +1,11 @@
 // The buttons that are pressed in quick succession stay put on the screen.
 import random
 import test_tabs { BrowserTab, css, wait }
-import ../hand {
+import ../testing/hand {
   Screen, half_desk, middle_of, open_on, open_with_study, phone, press_on, scroll_down,
   scroll_until, tablet,
 }
-import ../page { an_evening, text_of }
+import ../testing/page { an_evening, text_of }
 
 with test_tabs
 

@@ -1,5 +1,5 @@
 import test_tabs { BrowserTab, css, wait }
-import ../page { an_evening, cell_of, choose_measure, open_evenings, run_for, text_of }
+import ../testing/page { an_evening, cell_of, choose_measure, open_evenings, run_for, text_of }
 
 with test_tabs
 
@@ -14,7 +14,7 @@ fn is_tinted_worse(tab: BrowserTab, setting: Str) -> Bool {
   tab.count(css(".cell[aria-label^='{setting}:'] .tint.worse")) == 1
 }
 
-test "ten downpours show the ticket's cells, for each measure and baseline" {
+test "a cell has its mean, difference and mark over ten downpours, for each measure and baseline" {
   set_time_limit(300s)
   tab = open_evenings()
   run_for(tab, 10)

@@ -1,4 +1,4 @@
-const usual = Scenario { storm: :downpour, fleet_size: 150, day: 1 }
+import ../testing/samples { usual }
 
 test "a day's requests are the same every time, whatever the size of the fleet" {
   city = City()
