@@ -1,22 +1,21 @@
-import test_tabs { BrowserTab, css, open_blank_tab, open_tab, wait }
+import test_tabs { BrowserTab, css, open_tab, wait }
 import ./testing/page {
-  an_evening, cell_of, choose_measure, open_at, open_evenings, path_of, run_for, text_of,
+  Screen, an_evening, cell_of, choose_baseline, choose_measure, clock_on, half_an_evening, open_at,
+  open_evenings, path_of, progress_on, run_for, sliders_on, text_of, weather_on,
 }
 
 with test_tabs
 
-fn clock(tab: BrowserTab) -> Text { tab.texts(css(".clock b")).join("") }
-
 test "the page opens playing, shortly before the rain, and can be paused" {
   tab = open_tab("/")
-  expect clock(tab) == "17:08:00" and tab.is_visible("Rain on the way")
+  expect clock_on(tab) == "17:08:00" and tab.is_visible("Rain on the way")
   tab.set_frame_rate(5)
   wait(5s)
   tab.click("Pause")
-  stopped_at = clock(tab)
+  stopped_at = clock_on(tab)
   expect "17:12:40" < stopped_at <= "17:13:00" and tab.texts(css(".clock small")) == ["Downpour"]
   wait(3s)
-  expect clock(tab) == stopped_at
+  expect clock_on(tab) == stopped_at
 }
 
 test "the hour stops at its end, and Replay starts it over" {
@@ -24,9 +23,9 @@ test "the hour stops at its end, and Replay starts it over" {
   tab.type("Time", "3500")
   tab.click("180×")
   wait(1s)
-  expect clock(tab) == "18:00:00" and tab.is_visible("Rain has passed")
+  expect clock_on(tab) == "18:00:00" and tab.is_visible("Rain has passed")
   tab.click("Replay")
-  expect clock(tab) == "17:00:00" and tab.is_visible("Pause")
+  expect clock_on(tab) == "17:00:00" and tab.is_visible("Pause")
 }
 
 test "the strip under the clock rises and falls with the rain" {
@@ -45,8 +44,8 @@ test "the address keeps the experiment through a reload" {
   tab.type("Pool requests for", "3")
   verdict = text_of(tab, ".verdict")
   tab.reload()
-  expect text_of(tab, ".slider b") == "No limit|20 s|100 riders" and tab.value("Day") == "2"
-  expect text_of(tab, ".storms [aria-pressed=true]") == "Monsoon"
+  expect sliders_on(tab) == "No limit|20 s|100 riders" and tab.value("Day") == "2"
+  expect weather_on(tab) == "Monsoon"
   expect text_of(tab, ".verdict") == verdict
 }
 
@@ -58,8 +57,8 @@ test "the address follows a change of evening alone" {
 
 test "a damaged link gives the usual value for each part that makes no sense" {
   tab = open_tab("/?weather=snow&riders=99999999999999999999&day=-4&radius=700&pool=0")
-  expect text_of(tab, ".slider b") == "700 m|10 s|160 riders" and tab.value("Day") == "1"
-  expect text_of(tab, ".storms [aria-pressed=true]") == "Downpour"
+  expect sliders_on(tab) == "700 m|10 s|160 riders" and tab.value("Day") == "1"
+  expect weather_on(tab) == "Downpour"
 }
 
 test "the day after the last is the first" {
@@ -147,7 +146,7 @@ test "a study's widest figures fit their cells, from a small phone to a desk" {
   run_for(tab, 5)
   tab.click("Stop")
   choose_measure(tab, "Empty driving")
-  tab.click("Nearest rider")
+  choose_baseline(tab, "Nearest rider")
   expect text_of(tab, ".cell small").starts_with("−1,605.6") and tab.count(css(".cell .mark")) == 49
   for across in [320, 360, 540, 710, 810, 1110, 1310, 1440] {
     tab.resize(across, 800)
@@ -178,9 +177,9 @@ test "a study can be run, stopped, saved and watched by keyboard, with the focus
   tab_to(tab, "Run", down)
   tab.press("enter")
   tab_to(tab, "Stop", down)
-  wait(an_evening + 55ms)
+  wait(an_evening + half_an_evening)
   tab.press("space")
-  expect tab.is_focused("Stop") and text_of(tab, ".progress").ends_with("day 1. Stopped.")
+  expect tab.is_focused("Stop") and progress_on(tab).ends_with("day 1. Stopped.")
   tab_to(tab, "Download", down)
   tab.press("enter")
   expect tab.downloads().size == 1
@@ -203,27 +202,23 @@ test "evenings can be added by keyboard, and Add keeps the focus while it's off"
   tab.press_in("Stop", "space")
   tab.press("shift+tab")
   tab.press("enter")
-  wait(an_evening + 55ms)
+  wait(an_evening + half_an_evening)
   tab.press("space")
-  expect text_of(tab, ".progress").ends_with("2 of 10 evenings finished: days 1 to 2. Running…")
+  expect progress_on(tab).ends_with("2 of 10 evenings finished: days 1 to 2. Running…")
   expect tab.is_focused("Add") and is_focus_in_sight(tab, down)
   expect not tab.overflows_horizontally(css("html"))
 }
 
 test "on a phone, a tap on Add takes the day that was just typed" {
   set_time_limit(300s)
-  tab = open_blank_tab()
-  tab.add_touch_screen()
-  tab.resize(360, 640)
-  tab.visit("/")
-  tab.tap("Pause")
+  tab = open_at(0, screen: Screen { width: 360, height: 640, is_touch: true })
   tab.tap("Over many evenings")
   run_for(tab, 1)
   tab.tap("Stop")
   tab.type("Day", "101")
   tab.tap("Add")
-  wait(an_evening + 55ms)
-  expect text_of(tab, ".progress").ends_with("2 of 11 evenings finished: days 1 and 101. Running…")
+  wait(an_evening + half_an_evening)
+  expect progress_on(tab).ends_with("2 of 11 evenings finished: days 1 and 101. Running…")
   (run, add) = (tab.bounding_box("Run"), tab.bounding_box("Add"))
   expect add.y == run.y and run.x < add.x
 }

@@ -2,10 +2,12 @@
 import random
 import test_tabs { BrowserTab, css, wait }
 import ./testing/hand {
-  Spot, experiment_on, half_desk, middle_of, move_finger, open_on, open_with_study, phone, press_on,
-  put_finger, right_end_of, scroll_down, scroll_until, scrolled, swipe,
+  Spot, middle_of, move_finger, press_on, put_finger, right_end_of, scroll_down, scroll_until,
+  scrolled, swipe,
 }
-import ./testing/page { text_of }
+import ./testing/page {
+  clock_on, experiment_on, half_desk, open_at, open_with_study, phone, progress_on, sliders_on,
+}
 
 with test_tabs
 
@@ -31,7 +33,7 @@ test "a swipe up or down from a slider's track or handle only scrolls" {
         swipe(tab, Spot { x, y: middle_of(tab, slider).y }, drift, down)
         expect (scrolled(tab) - before).abs() > 150.0
         expect experiment_on(tab)
-          == "Day 1|17:10:00|2.0 km|10 s|Downpour|160 riders"
+          == "Day 1|Downpour|17:10:00|2.0 km|10 s|160 riders"
             + "|Downpour, 160 riders. 5 of 5 evenings finished: days 1 to 5."
       }
     }
@@ -43,26 +45,26 @@ test "a tap or a sideways drag sets a slider" {
   tab = open_with_study(phone, 5)
   scroll_until(tab, "Fleet", 650.0)
   press_on(tab, phone, right_end_of(tab, "Pickup radius"))
-  expect text_of(tab, ".slider b") == "No limit|10 s|160 riders"
-  expect text_of(tab, ".progress").ends_with("5 of 5 evenings finished: days 1 to 5.")
+  expect sliders_on(tab) == "No limit|10 s|160 riders"
+  expect progress_on(tab).ends_with("5 of 5 evenings finished: days 1 to 5.")
 
   put_finger(tab, handle_of(tab, "Time", 1.0 / 6.0))
   move_finger(tab, middle_of(tab, "Time"))
-  expect "17:29:45" < text_of(tab, ".clock b") < "17:30:15"
+  expect "17:29:45" < clock_on(tab) < "17:30:15"
   move_finger(tab, right_end_of(tab, "Time"))
   tab.finger_up()
-  expect text_of(tab, ".clock b") == "18:00:00"
+  expect clock_on(tab) == "18:00:00"
 
   put_finger(tab, middle_of(tab, "Fleet"))
   move_finger(tab, right_end_of(tab, "Fleet"))
   tab.finger_up()
-  expect text_of(tab, ".slider b") == "No limit|10 s|240 riders"
-  expect text_of(tab, ".progress").starts_with("One evening can't choose a setting.")
+  expect sliders_on(tab) == "No limit|10 s|240 riders"
+  expect progress_on(tab).starts_with("One evening can't choose a setting.")
 }
 
 test "after a swipe, a tap, a drag, the mouse and the keyboard each still set every slider" {
   set_time_limit(300s)
-  tab = open_on(phone)
+  tab = open_at(600, screen: phone)
   for slider in ["Time", "Pickup radius", "Pool requests for", "Fleet"] {
     for way in ["tap", "drag", "mouse", "keyboard"] {
       tab.type(slider, "0")
@@ -80,7 +82,7 @@ test "after a swipe, a tap, a drag, the mouse and the keyboard each still set ev
     }
   }
 
-  expect text_of(tab, ".clock b, .slider b") == "18:00:00|No limit|60 s|240 riders"
+  expect clock_on(tab) == "18:00:00" and sliders_on(tab) == "No limit|60 s|240 riders"
 }
 
 // One cell of a grid stands for the rest, and one row of a table.

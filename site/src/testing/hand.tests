@@ -1,44 +1,10 @@
 // Helpers for page tests that use a finger or a mouse as a person does: on a spot of the screen,
 // whatever is there by then.
-import test_tabs { BrowserTab, css, open_blank_tab, wait }
-import ./page { run_for, text_of }
-
-pub data Screen { width: Int, height: Int, is_touch: Bool }
-
-pub const phone = Screen { width: 390, height: 800, is_touch: true }
-pub const tablet = Screen { width: 820, height: 1180, is_touch: true }
-pub const half_desk = Screen { width: 960, height: 1080, is_touch: false }
+import test_tabs { BrowserTab, css, wait }
+import ./page { Screen }
 
 // In pixels, from the window's top left corner.
 pub data Spot { x: F64, y: F64 }
-
-// Opens the page with the hour paused at 17:10:00.
-pub fn open_on(screen: Screen) -> BrowserTab {
-  tab = open_blank_tab()
-  if screen.is_touch { tab.add_touch_screen() }
-  tab.resize(screen.width, screen.height)
-  tab.visit("/")
-  tab.press_in("Pause", "enter")
-  tab.type("Time", "600")
-  tab
-}
-
-// Runs this many of five evenings.
-pub fn open_with_study(screen: Screen, evenings: Int) -> BrowserTab {
-  tab = open_on(screen)
-  tab.click("Over many evenings")
-  tab.click("5 evenings")
-  run_for(tab, evenings)
-  tab.press_in("Stop", "enter")
-  wait(1s)
-  tab
-}
-
-// The settings, the evening, the clock and the study, as the page shows them.
-pub fn experiment_on(tab: BrowserTab) -> Text {
-  shown = text_of(tab, ".clock b, .slider b, .storms [aria-pressed=true], .progress")
-  "Day {tab.value("Day")}|{shown}"
-}
 
 pub fn scrolled(tab: BrowserTab) -> F64 { -tab.bounding_box(css("#top")).y }
 

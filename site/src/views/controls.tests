@@ -1,6 +1,6 @@
 import test_tabs { BrowserTab, css }
 import ../dispatch/policy { Policy, no_limit }
-import ../testing/page { open_at, text_of }
+import ../testing/page { clock_on, open_at, text_of }
 import ../testing/recount { completed_by }
 import ../testing/samples { pooled, run_of, usual }
 
@@ -28,7 +28,7 @@ test "the sliders replay the pooled side, and leave the clock and the other side
   expect_verdict(tab, usual, pooled(no_limit, 30), "more")
   expect text_of(tab, ".pooled .completed dt + dd")
     == "{completed_by(run_of(usual, pooled(no_limit, 30)), 2400)}"
-  expect text_of(tab, ".nearest dd") == nearest and text_of(tab, ".clock b") == "17:40:00"
+  expect text_of(tab, ".nearest dd") == nearest and clock_on(tab) == "17:40:00"
 }
 
 test "another evening keeps the settings, and both sides get the same requests" {
@@ -50,7 +50,7 @@ test "a typed day is put on the maps and in the address, and keeps the clock" {
   tab.type("Day", "365")
   tab.press("enter")
   expect_verdict(tab, Scenario { ..usual, day: 365 }, pooled(2000, 10), "more")
-  expect tab.address().contains("&day=365&") and text_of(tab, ".clock b") == "17:40:00"
+  expect tab.address().contains("&day=365&") and clock_on(tab) == "17:40:00"
 
   // Leaving the field enters it too.
   tab.type("Day", "40")

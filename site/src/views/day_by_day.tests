@@ -1,6 +1,7 @@
 import test_tabs { BrowserTab, css, wait }
 import ../testing/page {
-  add_for, an_evening, cell_of, choose_measure, open_evenings, run_for, text_of,
+  add_for, an_evening, cell_of, choose_baseline, choose_measure, clock_on, open_evenings,
+  progress_on, run_for, text_of,
 }
 
 with test_tabs
@@ -20,7 +21,7 @@ test "a picked setting's evenings are listed, and Watch puts one on the maps" {
   choose_measure(tab, "Cancellations")
   expect text_of(tab, ".day-by-day h3") == "Day by day: no radius, 30 s"
   expect text_of(tab, ".standing").ends_with("better on 9 evenings, worse on 0 and tied on 1.")
-  tab.click(css(".baseline button", text: "Nearest rider"))
+  choose_baseline(tab, "Nearest rider")
   expect text_of(tab, ".standing")
     .starts_with("On cancellations, against nearest rider, it was better on 10 evenings")
   expect text_of(tab, ".day-by-day tbody tr:nth-child(7) > *")
@@ -29,12 +30,12 @@ test "a picked setting's evenings are listed, and Watch puts one on the maps" {
   tab.type("Time", "2100")
   tab.click("Watch day 7")
   expect tab.value("Day") == "7" and tab.address().contains("&day=7&")
-  expect text_of(tab, ".clock b") == "17:35:00" and tab.is_focused("Play")
+  expect clock_on(tab) == "17:35:00" and tab.is_focused("Play")
   tab.type("Time", "3600")
   expect text_of(tab, ".completed dt + dd") == "823|1,138"
   expect text_of(tab, ".cancellations dt + dd") == "448|167"
   expect text_of(tab, ".empty-driving dt + dd") == "1,644 km|916 km"
-  expect text_of(tab, ".progress").ends_with("days 1 to 10.")
+  expect progress_on(tab).ends_with("days 1 to 10.")
   expect tab.count(css(".day-by-day tbody tr")) == 10
 }
 

@@ -1,13 +1,12 @@
 import test_tabs { BrowserTab, css, wait }
 import ../state/background { Background }
 import ../testing/page {
-  NoWorker, add_for, an_evening, cell_of, choose_measure, open_evenings, run_for, text_of,
+  NoWorker, add_for, an_evening, cell_of, choose_baseline, choose_measure, half_an_evening,
+  open_evenings, progress_on, run_for, text_of,
 }
 import ../testing/samples { downpours }
 
 with test_tabs
-
-fn status(tab: BrowserTab) -> Text { text_of(tab, ".progress") }
 
 fn is_off(tab: BrowserTab, button: Str) -> Bool { tab.attribute(button, "aria-disabled") == "true" }
 
@@ -19,18 +18,18 @@ fn download_lines(tab: BrowserTab) -> List<Text> {
 test "a study names its evenings as each finishes, and Stop keeps just those" {
   set_time_limit(120s)
   tab = open_evenings()
-  expect status(tab).contains("on 10 evenings from day 1") and is_off(tab, "Stop")
+  expect progress_on(tab).contains("on 10 evenings from day 1") and is_off(tab, "Stop")
   run_for(tab, 0)
-  expect status(tab) == "Downpour, 160 riders. 0 of 10 evenings finished. Running…"
+  expect progress_on(tab) == "Downpour, 160 riders. 0 of 10 evenings finished. Running…"
   tab.click("Download")
   expect is_off(tab, "Download") and tab.downloads().is_empty()
 
   wait(an_evening)
-  expect status(tab) == "Downpour, 160 riders. 1 of 10 evenings finished: day 1. Running…"
+  expect progress_on(tab) == "Downpour, 160 riders. 1 of 10 evenings finished: day 1. Running…"
   expect not is_off(tab, "Stop") and not is_off(tab, "Download")
   tab.click("Stop")
   wait(2s)
-  expect status(tab) == "Downpour, 160 riders. 1 of 10 evenings finished: day 1. Stopped."
+  expect progress_on(tab) == "Downpour, 160 riders. 1 of 10 evenings finished: day 1. Stopped."
   lines = download_lines(tab)
   expect lines.size == 51 and lines[1] == "downpour,160,1,nearest,,0,859,382,1596,177"
   expect tab.downloads()[0].name == "downpour-160-riders-from-day-1.csv"
@@ -42,12 +41,12 @@ test "another weather or fleet stops and clears the study, until the next Run" {
   tab = open_evenings()
   run_for(tab, 1)
   if changes_fleet { tab.type("Fleet", "5") } else { tab.click("Monsoon") }
-  expect status(tab).starts_with("One evening can't") and is_off(tab, "Stop")
+  expect progress_on(tab).starts_with("One evening can't") and is_off(tab, "Stop")
 
   // Going back doesn't bring it back.
   if changes_fleet { tab.type("Fleet", "4") } else { tab.click("Downpour") }
   wait(2s)
-  expect status(tab).starts_with("One evening can't") and is_off(tab, "Download")
+  expect progress_on(tab).starts_with("One evening can't") and is_off(tab, "Download")
 }
 
 test "the day, the settings, the tab and the next study's length leave a study alone" {
@@ -62,7 +61,8 @@ test "the day, the settings, the tab and the next study's length leave a study a
   tab.click("Every passenger")
   wait(an_evening)
   tab.click("Over many evenings")
-  expect status(tab) == "Downpour, 160 riders. 2 of 10 evenings finished: days 1 to 2. Running…"
+  expect progress_on(tab)
+    == "Downpour, 160 riders. 2 of 10 evenings finished: days 1 to 2. Running…"
 }
 
 test "Run replaces a study that's under way, and none of the old one comes back" {
@@ -72,9 +72,10 @@ test "Run replaces a study that's under way, and none of the old one comes back"
   tab.type("Day", "365")
   tab.click("5 evenings")
   tab.click("Run")
-  expect status(tab) == "Downpour, 160 riders. 0 of 5 evenings finished. Running…"
-  wait(an_evening * 2 + 55ms)
-  expect status(tab) == "Downpour, 160 riders. 2 of 5 evenings finished: days 365 and 1. Running…"
+  expect progress_on(tab) == "Downpour, 160 riders. 0 of 5 evenings finished. Running…"
+  wait(an_evening * 2 + half_an_evening)
+  expect progress_on(tab)
+    == "Downpour, 160 riders. 2 of 5 evenings finished: days 365 and 1. Running…"
   expect download_lines(tab)[1..].map(line => Text(line.split(',').list()[2]))
     == List<Text>.filled(50, "365") + List<Text>.filled(50, "1")
 }
@@ -85,7 +86,7 @@ test "with no worker the page runs the study, and can stop it" with Background =
   run_for(tab, 1)
   tab.click("Stop")
   wait(2s)
-  expect status(tab) == "Downpour, 160 riders. 1 of 10 evenings finished: day 1. Stopped."
+  expect progress_on(tab) == "Downpour, 160 riders. 1 of 10 evenings finished: day 1. Stopped."
   expect download_lines(tab)[2] == "downpour,160,1,pooled,400,0,853,447,174,34"
 }
 
@@ -95,7 +96,7 @@ test "the next five evenings, added, give the file of one run of ten" {
   tab.click("5 evenings")
   run_for(tab, 5)
   add_for(tab, 6, 5)
-  expect status(tab) == "Downpour, 160 riders. 10 of 10 evenings finished: days 1 to 10."
+  expect progress_on(tab) == "Downpour, 160 riders. 10 of 10 evenings finished: days 1 to 10."
   expect tab.name_of(cell_of("2.0 km, 10 s")) == "2.0 km, 10 s: 1,174.6, +2.0"
   tab.click("Download")
   expect tab.downloads()[0].text() == study_file.text(downpours(10))
@@ -111,11 +112,12 @@ test "other days are taken into the grid, its marks, the recommendation and the 
   grid = text_of(tab, ".cell")
   tab.click("5 evenings")
   add_for(tab, 101, 0)
-  expect status(tab) == "Downpour, 160 riders. 10 of 15 evenings finished: days 1 to 10. Running…"
+  expect progress_on(tab)
+    == "Downpour, 160 riders. 10 of 15 evenings finished: days 1 to 10. Running…"
   expect text_of(tab, ".cell") == grid
 
   wait(an_evening * 5)
-  expect status(tab)
+  expect progress_on(tab)
     == "Downpour, 160 riders. 15 of 15 evenings finished: days 1 to 10 and 101 to 105."
   expect tab.name_of(cell_of("2.0 km, 10 s")) == "2.0 km, 10 s: 1,180.4, +1.3"
   tab.click(cell_of("no radius, 10 s"))
@@ -140,7 +142,7 @@ test "days added round the year's end keep the study's order" {
   run_for(tab, 5)
   expect text_of(tab, ".best button") == "1.0 km, no wait"
   add_for(tab, 363, 5)
-  expect status(tab)
+  expect progress_on(tab)
     == "Monsoon, 220 riders. 10 of 10 evenings finished: days 8 to 12, 363 to 365 and 1 to 2."
   days = [8, 9, 10, 11, 12, 363, 364, 365, 1, 2]
   expect tab.texts(css(".day-by-day tbody tr > :first-child")) == days.map(day => "Day {day}")
@@ -158,7 +160,8 @@ test "Add after Stop forgets the unfinished evenings" {
   tab.click("Stop")
   tab.click("5 evenings")
   add_for(tab, 101, 5)
-  expect status(tab) == "Downpour, 160 riders. 6 of 6 evenings finished: days 1 and 101 to 105."
+  expect progress_on(tab)
+    == "Downpour, 160 riders. 6 of 6 evenings finished: days 1 and 101 to 105."
   expect tab.name_of(cell_of("2.0 km, 10 s")) == "2.0 km, 10 s: 1,188.0, +1.5"
   expect text_of(tab, ".best button") == "1.5 km, no wait"
 }
@@ -169,7 +172,7 @@ test "the file is named for its first evening, and not for one that never finish
   run_for(tab, 0)
   tab.click("Stop")
   add_for(tab, 101, 1)
-  expect status(tab) == "Downpour, 160 riders. 1 of 10 evenings finished: day 101. Running…"
+  expect progress_on(tab) == "Downpour, 160 riders. 1 of 10 evenings finished: day 101. Running…"
   tab.click("Download")
   expect tab.downloads()[0].name == "downpour-160-riders-from-day-101.csv"
 }
@@ -182,7 +185,7 @@ test "stopping an Add keeps the earlier evenings, and the added ones that finish
   add_for(tab, 101, 1)
   tab.click("Stop")
   wait(2s)
-  expect status(tab)
+  expect progress_on(tab)
     == "Downpour, 160 riders. 6 of 10 evenings finished: days 1 to 5 and 101. Stopped."
   expect download_lines(tab).size == 301
 }
@@ -191,23 +194,24 @@ test "Add is off before a Run, while evenings are running, and once the study is
   set_time_limit(120s)
   tab = open_evenings()
   add_for(tab, 1, 1)
-  expect is_off(tab, "Add") and status(tab).starts_with("One evening can't")
+  expect is_off(tab, "Add") and progress_on(tab).starts_with("One evening can't")
   run_for(tab, 0)
   add_for(tab, 101, 1)
   expect is_off(tab, "Add")
-  expect status(tab) == "Downpour, 160 riders. 2 of 10 evenings finished: days 1 to 2. Running…"
+  expect progress_on(tab)
+    == "Downpour, 160 riders. 2 of 10 evenings finished: days 1 to 2. Running…"
 
   tab.click("Stop")
   expect not is_off(tab, "Add")
   add_for(tab, 101, 0)
   add_for(tab, 201, 0)
   expect is_off(tab, "Add")
-  expect status(tab)
+  expect progress_on(tab)
     == "Downpour, 160 riders. 3 of 12 evenings finished: days 1 to 2 and 101. Running…"
 
   tab.click("Monsoon")
   add_for(tab, 1, 2)
-  expect is_off(tab, "Add") and status(tab).starts_with("One evening can't")
+  expect is_off(tab, "Add") and progress_on(tab).starts_with("One evening can't")
 }
 
 test "Add leaves the choices and the console alone, and Run replaces all that it added" {
@@ -216,7 +220,7 @@ test "Add leaves the choices and the console alone, and Run replaces all that it
   run_for(tab, 1)
   tab.click("Stop")
   choose_measure(tab, "Cancellations")
-  tab.click("Nearest rider")
+  choose_baseline(tab, "Nearest rider")
   tab.click(cell_of("700 m, 45 s"))
   tab.type("Longest passenger's wait, in seconds", "90")
   add_for(tab, 101, 1)
@@ -225,7 +229,7 @@ test "Add leaves the choices and the console alone, and Run replaces all that it
   expect tab.address().ends_with("day=101&radius=700&pool=45") and tab.value("Time") == "3600"
 
   run_for(tab, 1)
-  expect status(tab) == "Downpour, 160 riders. 1 of 10 evenings finished: day 101. Running…"
+  expect progress_on(tab) == "Downpour, 160 riders. 1 of 10 evenings finished: day 101. Running…"
 }
 
 test "Add counts no day twice, and says which it left out" {
@@ -235,13 +239,13 @@ test "Add counts no day twice, and says which it left out" {
   run_for(tab, 5)
   grid = text_of(tab, ".cell")
   add_for(tab, 1, 5)
-  expect status(tab) == "Downpour, 160 riders. 5 of 5 evenings finished: days 1 to 5."
+  expect progress_on(tab) == "Downpour, 160 riders. 5 of 5 evenings finished: days 1 to 5."
   expect text_of(tab, ".left-out")
     == "Add left out days 1 to 5, which the study already had. Each day counts once."
   expect text_of(tab, ".cell") == grid and not is_off(tab, "Add")
 
   add_for(tab, 3, 5)
-  expect status(tab) == "Downpour, 160 riders. 7 of 7 evenings finished: days 1 to 7."
+  expect progress_on(tab) == "Downpour, 160 riders. 7 of 7 evenings finished: days 1 to 7."
   expect text_of(tab, ".left-out").starts_with("Add left out days 3 to 5,")
   expect download_lines(tab).size == 351
   run_for(tab, 0)

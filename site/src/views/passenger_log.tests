@@ -1,6 +1,6 @@
 import test_tabs { css }
 import ../dispatch/run { Run }
-import ../testing/page { open_at, text_of }
+import ../testing/page { clock_on, open_at, text_of }
 import ../testing/recount { is_carrying }
 import ../testing/samples { pooled, run_of, usual }
 
@@ -76,7 +76,7 @@ test "Follow plays a passenger's evening slowly from when they ask, until it's d
   tab.click("Every passenger")
   tab.click("Follow passenger 7")
   asked_at = run_of(usual, :nearest_rider).evening.requests[6].at
-  expect text_of(tab, ".clock b") == words.clock(asked_at) and tab.is_visible("Pause")
+  expect clock_on(tab) == words.clock(asked_at) and tab.is_visible("Pause")
   expect tab.attribute("10×", "aria-pressed") == "true"
   expect text_of(tab, ".story b") == "Passenger #7|Passenger #7"
   tab.click("Stop following, under Pooled")

@@ -1,4 +1,4 @@
-import test_tabs { BrowserTab, css, open_tab }
+import test_tabs { BrowserTab, css }
 import ../dispatch/ledger { Leg }
 import ../testing/page { open_at, path_of, text_of }
 import ../testing/recount { canceled_by, completed_by, gave_up_by, is_carrying, is_driving_empty }
@@ -89,9 +89,7 @@ test "Average pickup says that it's as planned, and How it works says what that 
 
 test "no figure or line under one is cut off, from a small phone to a desk" {
   set_time_limit(300s)
-  tab = open_tab(each("/", "/?weather=monsoon&riders=240"))
-  tab.click("Pause")
-  tab.type("Time", "3600")
+  tab = open_at(3600, link: each("/", "/?weather=monsoon&riders=240"))
 
   // Some of these only just have room for four figures in a row.
   for across in [320, 390, 465, 480, 500, 701, 938, 954, 960, 1101, 1236, 1252, 1280, 1440] {

@@ -1,5 +1,5 @@
 import test_tabs { BrowserTab, css, open_tab, wait }
-import ../testing/page { open_at, path_of, text_of }
+import ../testing/page { clock_on, open_at, path_of, text_of }
 import ../testing/samples { pooled, run_of, usual }
 import ../world/city { City }
 import ../world/streets { Corner }
@@ -88,9 +88,9 @@ test "stepping through pools pauses the clock, and stops at each end of the hour
   expect tab.is_visible("Play")
   tab.click("Play")
   tab.click("Next pool")
-  expect text_of(tab, ".clock b") == "17:08:10" and tab.is_visible("Play")
+  expect clock_on(tab) == "17:08:10" and tab.is_visible("Play")
   tab.click("Previous pool")
-  expect text_of(tab, ".clock b") == "17:08:00"
+  expect clock_on(tab) == "17:08:00"
 
   tab.type("Time", "0")
   expect tab.is_disabled("Previous pool") and tab.count(css(".nothing")) == 1
@@ -111,8 +111,8 @@ test "a pool where solving wins has more matches, or a minute less of pickups" {
   var previous = ""
   for _ in 0..5 {
     tab.click("Find one where solving wins")
-    expect text_of(tab, ".clock b") > previous
-    previous = text_of(tab, ".clock b")
+    expect clock_on(tab) > previous
+    previous = clock_on(tab)
     solved = tab.texts(css("td.solved")).map(seconds_in)
     in_order = tab.texts(css("td.in-order")).map(seconds_in)
     expect solved.size > in_order.size

@@ -1,5 +1,5 @@
 import test_tabs { BrowserTab, css, wait }
-import ../testing/page { an_evening, choose_measure, open_evenings, run_for, text_of }
+import ../testing/page { an_evening, choose_measure, open_evenings, progress_on, run_for, text_of }
 
 with test_tabs
 
@@ -12,7 +12,7 @@ test "the recommendation of ten downpours follows the typed limit, without runni
   set_time_limit(300s)
   tab = open_evenings()
   run_for(tab, 10)
-  finished = text_of(tab, ".progress")
+  finished = progress_on(tab)
   expect advised(tab) == "1.5 km, no wait|1.5 km, 10 s|1.5 km, 5 s"
   expect text_of(tab, ".best h3") == "Recommended: 1.5 km, no wait"
   expect text_of(tab, ".best tbody tr > :first-child")
@@ -43,7 +43,7 @@ test "the recommendation of ten downpours follows the typed limit, without runni
   expect text_of(tab, ".dispatch .slider b") == "1.0 km|No wait"
   tab.click(css(".about-as-good button"))
   expect text_of(tab, ".dispatch .slider b") == "1.0 km|5 s"
-  expect text_of(tab, ".progress") == finished
+  expect progress_on(tab) == finished
 }
 
 test "round the year's end, there's no recommendation until the fifth evening" {
@@ -57,7 +57,7 @@ test "round the year's end, there's no recommendation until the fifth evening" {
   expect advised(tab) == "" and text_of(tab, ".why-not").contains("until 5 evenings have finished")
 
   wait(an_evening)
-  expect text_of(tab, ".progress")
+  expect progress_on(tab)
     == "Monsoon, 220 riders. 5 of 5 evenings finished: days 363 to 365 and 1 to 2."
   expect text_of(tab, ".best button") == "1.0 km, 5 s" and tab.count(css(".why-not")) == 0
   expect tab.texts(css(".best td:nth-child(2)"))[0] == "1,437.0"

@@ -2,10 +2,12 @@
 import random
 import test_tabs { BoundingBox, BrowserTab, css, wait }
 import ../testing/hand {
-  Screen, Spot, experiment_on, half_desk, middle_of, open_on, open_with_study, phone, press_on,
-  right_end_of, scroll_down, scroll_until, scrolled, tablet,
+  Spot, middle_of, press_on, right_end_of, scroll_down, scroll_until, scrolled,
 }
-import ../testing/page { text_of }
+import ../testing/page {
+  Screen, clock_on, experiment_on, half_desk, open_at, open_with_study, phone, sliders_on, tablet,
+  text_of, weather_on,
+}
 
 with test_tabs
 
@@ -26,7 +28,7 @@ test "two presses on Watch do what one does, and Fleet can be set a second later
     tab.press("enter")
     press_twice_at_foot(tab, screen, "Watch day 5", gap)
     expect experiment_on(tab)
-      == "Day 5|17:10:00|2.0 km|10 s|Downpour|160 riders"
+      == "Day 5|Downpour|17:10:00|2.0 km|10 s|160 riders"
         + "|Downpour, 160 riders. 5 of 5 evenings finished: days 1 to 5."
     expect text_of(tab, ".verdict").ends_with("1,195 against 822.")
     expect scrolled(tab) == 0.0 and tab.count(css(".story")) == 0 and tab.is_focused("Play")
@@ -34,23 +36,23 @@ test "two presses on Watch do what one does, and Fleet can be set a second later
   }
 
   press_on(tab, screen, right_end_of(tab, "Fleet"))
-  expect text_of(tab, ".slider b") == "2.0 km|10 s|240 riders"
+  expect sliders_on(tab) == "2.0 km|10 s|240 riders"
 }
 
 test "two presses on a passenger's number do what one does" {
   set_time_limit(300s)
   screen = each(half_desk, tablet, phone)
-  tab = open_on(screen)
+  tab = open_at(600, screen: screen)
   tab.click("Every passenger")
   for (number, asks_at) in [(9, 37), (10, 43)] {
     wait(1s)
     press_twice_at_foot(tab, screen, "Follow passenger {number}", 200ms)
     expect text_of(tab, ".story b") == "Passenger #{number}|Passenger #{number}"
-    expect text_of(tab, ".slider b") == "2.0 km|10 s|160 riders"
+    expect sliders_on(tab) == "2.0 km|10 s|160 riders"
     expect tab.is_visible("Pause") and tab.attribute("10×", "aria-pressed") == "true"
 
     // It has played for a fifth of a second.
-    expect "17:00:{asks_at}" < text_of(tab, ".clock b") <= "17:00:{asks_at + 2}"
+    expect "17:00:{asks_at}" < clock_on(tab) <= "17:00:{asks_at + 2}"
     tab.press_in("Pause", "enter")
   }
 }
@@ -116,7 +118,7 @@ test "once a press has moved its button, more on that spot do nothing, in any wi
 test "quick presses all count where the first has moved nothing" {
   set_time_limit(300s)
   screen = each(half_desk, phone)
-  tab = open_on(screen)
+  tab = open_at(600, screen: screen)
   wait(1s)
   scroll_until(tab, "Another day", 400.0)
   spot = middle_of(tab, "Another day")
@@ -127,12 +129,12 @@ test "quick presses all count where the first has moved nothing" {
   dry = tab.bounding_box("Dry")
   press_on(tab, screen, Spot { x: dry.x + dry.width - 8.0, y: dry.y + 10.0 })
   press_on(tab, screen, Spot { x: dry.x + dry.width + 14.0, y: dry.y + 10.0 })
-  expect text_of(tab, ".storms [aria-pressed=true]") == "Shower"
+  expect weather_on(tab) == "Shower"
 
   // Here it's a scroll that brings the second button to the spot.
   at_dry = middle_of(tab, "Dry")
   press_on(tab, screen, at_dry)
   scroll_until(tab, "Downpour", tab.bounding_box("Dry").y)
   press_on(tab, screen, at_dry)
-  expect text_of(tab, ".storms [aria-pressed=true]") == "Downpour"
+  expect weather_on(tab) == "Downpour"
 }

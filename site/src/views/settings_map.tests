@@ -1,6 +1,6 @@
-import test_tabs { BrowserTab, css, open_tab, wait }
+import test_tabs { BrowserTab, css, wait }
 import ../state/background { Background }
-import ../testing/page { NoWorker, open_at, text_of }
+import ../testing/page { NoWorker, choose_baseline, open_at, text_of }
 import ../testing/recount { completed_by }
 import ../testing/samples { pooled, run_of, usual }
 import ../world/evening { Scenario }
@@ -26,7 +26,7 @@ test "a cell has its setting's trips against either baseline, and picking it app
   expect text_of(tab, ".cell[aria-pressed=true] small") == "−{trips(700, 1) - count}"
   expect tab.count(css(".cell[aria-pressed=true] .worse")) == 1
 
-  tab.click(css(".baseline button", text: "Nearest rider"))
+  choose_baseline(tab, "Nearest rider")
   nearest = completed_by(run_of(usual, :nearest_rider), 3600)
   expect text_of(tab, ".cell[aria-pressed=true] small") == "+{count - nearest}"
   expect tab.count(css(".cell[aria-pressed=true] .worse")) == 0
@@ -62,22 +62,23 @@ test "another evening clears the old cells at once, and a dry one gains nothing 
   expect tab.count(css(".cell")) == 49 and tab.is_visible("Waiting doesn't help this evening")
 }
 
+const shower_link = "/?weather=shower&riders=100&day=9&radius=1000&pool=20"
+
 // Checks the cell of 1 km and 20 s against both baselines.
 fn expect_cell_of(tab: BrowserTab, scenario: Scenario) {
   [count, no_wait, nearest] = [pooled(1000, 20), pooled(1000, 1), :nearest_rider].map(
     policy => completed_by(run_of(scenario, policy), 3600)
   ) else panic("there are three")
   expect text_of(tab, ".cell[aria-pressed=true] b") == count.with_commas()
-  tab.click(css(".baseline button", text: "Same radius, no wait"))
+  choose_baseline(tab, "Same radius, no wait")
   expect text_of(tab, ".cell[aria-pressed=true] small") == words.signed(count - no_wait)
-  tab.click(css(".baseline button", text: "Nearest rider"))
+  choose_baseline(tab, "Nearest rider")
   expect text_of(tab, ".cell[aria-pressed=true] small") == words.signed(count - nearest)
 }
 
 test "the cells are of the weather, fleet and day on the maps, from a link or from the controls" {
   set_time_limit(120s)
-  tab = open_tab("/?weather=shower&riders=100&day=9&radius=1000&pool=20")
-  tab.click("Pause")
+  tab = open_at(0, link: shower_link)
   wait(1s)
   expect_cell_of(tab, Scenario { storm: :shower, fleet_size: 100, day: 9 })
 
@@ -92,8 +93,7 @@ test "the cells are of the weather, fleet and day on the maps, from a link or fr
 
 test "the page fills the cells itself if no worker can be started" with Background = NoWorker {} {
   set_time_limit(120s)
-  tab = open_tab("/?weather=shower&riders=100&day=9&radius=1000&pool=20")
-  tab.click("Pause")
+  tab = open_at(0, link: shower_link)
   wait(1s)
   expect Background.try_radius.calls.size == 7 and tab.count(css(".cell")) == 49
   expect_cell_of(tab, Scenario { storm: :shower, fleet_size: 100, day: 9 })
@@ -101,8 +101,7 @@ test "the page fills the cells itself if no worker can be started" with Backgrou
 
 test "a row that's being worked out when the evening changes is never shown" {
   set_time_limit(120s)
-  tab = open_tab("/?weather=shower&riders=100&day=9&radius=1000&pool=20")
-  tab.click("Pause")
+  tab = open_at(0, link: shower_link)
 
   // Here a worker takes 10 ms. So the third row, which has the chosen cell, is under way.
   wait(425ms)

@@ -1,11 +1,11 @@
 // The buttons that are pressed in quick succession stay put on the screen.
 import random
 import test_tabs { BrowserTab, css, wait }
-import ../testing/hand {
-  Screen, half_desk, middle_of, open_on, open_with_study, phone, press_on, scroll_down,
-  scroll_until, tablet,
+import ../testing/hand { middle_of, press_on, scroll_down, scroll_until }
+import ../testing/page {
+  Screen, an_evening, clock_on, half_an_evening, half_desk, open_at, open_with_study, phone,
+  progress_on, sliders_on, tablet, text_of,
 }
-import ../testing/page { an_evening, text_of }
 
 with test_tabs
 
@@ -19,10 +19,10 @@ test "Stop is where it was after Run has emptied a study" {
   wait(50ms)
   expect middle_of(tab, "Run") == run and middle_of(tab, "Stop") == stop
   press_on(tab, screen, stop)
-  expect text_of(tab, ".progress").ends_with("0 of 5 evenings finished. Stopped.")
+  expect progress_on(tab).ends_with("0 of 5 evenings finished. Stopped.")
   expect middle_of(tab, "Stop") == stop
   expect text_of(tab, "[role=tab][aria-selected=true]") == "Over many evenings"
-  expect text_of(tab, ".slider b") == "2.0 km|10 s|160 riders"
+  expect sliders_on(tab) == "2.0 km|10 s|160 riders"
 
   // The room that held them up goes once it's out of sight.
   kept = tab.bounding_box(css(".studies")).height
@@ -32,7 +32,7 @@ test "Stop is where it was after Run has emptied a study" {
 
 test "taps on one spot step through the pools, at the foot of a tablet's page" {
   set_time_limit(300s)
-  tab = open_on(tablet)
+  tab = open_at(600, screen: tablet)
   tab.click("Inside a pool")
 
   // The keyboard can't miss, so it says where the wins are.
@@ -40,7 +40,7 @@ test "taps on one spot step through the pools, at the foot of a tablet's page" {
   var wins = List<Text>()
   for _ in 0..8 {
     tab.press_in("Find one where solving wins", "enter")
-    wins.push(text_of(tab, ".clock b"))
+    wins.push(clock_on(tab))
   }
 
   tab.type("Time", "1300")
@@ -57,7 +57,7 @@ test "taps on one spot step through the pools, at the foot of a tablet's page" {
     for time in times {
       press_on(tab, tablet, spot)
       wait(200ms)
-      expect text_of(tab, ".clock b") == time
+      expect clock_on(tab) == time
       expect (middle_of(tab, button).y - spot.y).abs() < 1.0
     }
   }
@@ -86,7 +86,7 @@ const screens = [
 
 test "a pool's buttons stay put from any moment, wherever they are in any window" {
   set_time_limit(600s)
-  tab = open_on(tablet)
+  tab = open_at(600, screen: tablet)
   tab.click("Inside a pool")
   var rng = random.new(1)
   for screen in screens {
@@ -113,7 +113,7 @@ test "a study's buttons stay put as it's emptied and fills again, in any window"
     for (button, time) in [
       ("Run", 20ms),
       ("Stop", 20ms),
-      ("Add", an_evening + 55ms),
+      ("Add", an_evening + half_an_evening),
       ("Stop", 20ms),
       ("Download", 20ms),
     ] {

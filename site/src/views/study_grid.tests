@@ -1,25 +1,26 @@
 import test_tabs { BrowserTab, css, wait }
-import ../testing/page { an_evening, cell_of, choose_measure, open_evenings, run_for, text_of }
+import ../testing/page {
+  an_evening, cell_of, choose_baseline, choose_measure, open_evenings, progress_on, run_for,
+  text_of,
+}
 
 with test_tabs
 
 // What a cell draws: its mean, its difference and any mark.
 fn drawn(tab: BrowserTab, setting: Str) -> Text {
-  cell = ".cell[aria-label^='{setting}:']"
-  marks = ["better", "worse"].filter(name => tab.count(css("{cell} .mark-{name}")) == 1)
-  (tab.texts(css("{cell} b, {cell} small")) + marks.map(name => Text(name))).join(" ")
+  marks = ["better", "worse"].filter(name => tab.count(cell_of(setting, ".mark-{name}")) == 1)
+  (tab.texts(cell_of(setting, ":is(b, small)")) + marks.map(name => Text(name))).join(" ")
 }
 
 fn is_tinted_worse(tab: BrowserTab, setting: Str) -> Bool {
-  tab.count(css(".cell[aria-label^='{setting}:'] .tint.worse")) == 1
+  tab.count(cell_of(setting, ".tint.worse")) == 1
 }
 
 test "a cell has its mean, difference and mark over ten downpours, for each measure and baseline" {
   set_time_limit(300s)
   tab = open_evenings()
   run_for(tab, 10)
-  expect text_of(tab, ".progress")
-    == "Downpour, 160 riders. 10 of 10 evenings finished: days 1 to 10."
+  expect progress_on(tab) == "Downpour, 160 riders. 10 of 10 evenings finished: days 1 to 10."
   expect drawn(tab, "2.0 km, 10 s") == "1,174.6 +2.0"
   expect drawn(tab, "3.0 km, 20 s") == "1,144.6 +7.5 better"
   expect drawn(tab, "1.0 km, 10 s") == "1,156.1 −7.7 worse"
@@ -28,11 +29,11 @@ test "a cell has its mean, difference and mark over ten downpours, for each meas
   expect text_of(tab, ".cell[aria-label*='no wait'] small") == "0.0|0.0|0.0|0.0|0.0|0.0|0.0"
   expect tab.count(css(".cell[aria-label*='no wait'] .mark")) == 0
 
-  tab.click("Nearest rider")
+  choose_baseline(tab, "Nearest rider")
   expect drawn(tab, "2.0 km, 10 s") == "1,174.6 +354.2 better"
   expect drawn(tab, "400 m, no wait") == "836.9 +16.5"
 
-  tab.click("Same radius, no wait")
+  choose_baseline(tab, "Same radius, no wait")
   choose_measure(tab, "Cancellations")
   expect drawn(tab, "no radius, 30 s") == "135.3 −33.0 better"
   expect not is_tinted_worse(tab, "no radius, 30 s")
@@ -49,7 +50,7 @@ test "twenty downpours round a half away from zero, and need eighteen for a mark
   run_for(tab, 20)
   expect drawn(tab, "2.0 km, 10 s") == "1,183.4 −2.3"
   expect drawn(tab, "no radius, 5 s").ends_with("better")
-  expect tab.count(css(".cell[aria-label^='3.0 km, 20 s:'] .mark")) == 0
+  expect tab.count(cell_of("3.0 km, 20 s", ".mark")) == 0
 }
 
 test "the grid follows each finished evening, and has no marks until the fifth" {
