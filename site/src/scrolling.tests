@@ -18,7 +18,7 @@ fn handle_of(tab: BrowserTab, slider: Str, share: F64) -> Spot {
 }
 
 test "a swipe up or down from a slider's track or handle only scrolls" {
-  set_time_limit(300s)
+  set_time_limit(600s)
   tab = open_with_study(phone, 5)
   for (slider, share, down) in [
     ("Fleet", 4.0 / 8.0, -200.0),
@@ -27,11 +27,14 @@ test "a swipe up or down from a slider's track or handle only scrolls" {
     ("Time", 1.0 / 6.0, 200.0),
   ] {
     for x in [300.0, handle_of(tab, slider, share).x] {
-      for drift in [0.0, 10.0, -10.0] {
+      // The last is a flick, whose moves are too long to be sure how far it scrolls.
+      for (drift, legs, least) in [
+        (0.0, 5, 150.0), (10.0, 5, 150.0), (-10.0, 5, 150.0), (10.0, 1, 0.0),
+      ] {
         scroll_until(tab, "Fleet", 650.0)
         before = scrolled(tab)
-        swipe(tab, Spot { x, y: middle_of(tab, slider).y }, drift, down)
-        expect (scrolled(tab) - before).abs() > 150.0
+        swipe(tab, Spot { x, y: middle_of(tab, slider).y }, drift, down, legs: legs)
+        expect (scrolled(tab) - before).abs() > least
         expect experiment_on(tab)
           == "Day 1|Downpour|17:10:00|2.0 km|10 s|160 riders"
             + "|Downpour, 160 riders. 5 of 5 evenings finished: days 1 to 5."

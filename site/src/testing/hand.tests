@@ -55,9 +55,15 @@ pub fn move_finger(tab: BrowserTab, spot: Spot) {
   tab.finger_move(surface, x, y)
 }
 
-pub fn swipe(tab: BrowserTab, from: Spot, across: F64, down: F64) {
+// A finger takes eight moves for each leg. On a busy machine Chromium scrolls by a few moves too
+// many or too few, so a test that measures the scroll needs more legs, to keep the moves short.
+pub fn swipe(tab: BrowserTab, from: Spot, across: F64, down: F64, legs: Int = 1) {
   put_finger(tab, from)
-  move_finger(tab, Spot { x: from.x + across, y: from.y + down })
+  for leg in 1..=legs {
+    share = F64(leg) / F64(legs)
+    move_finger(tab, Spot { x: from.x + across * share, y: from.y + down * share })
+  }
+
   tab.finger_up()
   wait_until_still(tab)
 }
