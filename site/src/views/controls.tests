@@ -72,3 +72,9 @@ test "anything but a day from 1 to 365 leaves the day as it was" {
     expect tab.value("Day") == "363" and tab.address().contains("&day=363&")
   }
 }
+
+test "the day after the last is the first" {
+  tab = open_at(0, link: "/?day=365")
+  tab.click("Another day")
+  expect tab.value("Day") == "1"
+}

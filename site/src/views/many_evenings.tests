@@ -1,8 +1,8 @@
 import test_tabs { BrowserTab, css, wait }
 import ../state/background { Background }
 import ../testing/page {
-  NoWorker, add_for, an_evening, cell_of, choose_baseline, choose_measure, half_an_evening,
-  open_evenings, progress_on, run_for, text_of,
+  NoWorker, Screen, add_for, an_evening, cell_of, choose_baseline, choose_measure, half_an_evening,
+  open_at, open_evenings, progress_on, run_for, text_of,
 }
 import ../testing/samples { downpours }
 
@@ -250,4 +250,18 @@ test "Add counts no day twice, and says which it left out" {
   expect download_lines(tab).size == 351
   run_for(tab, 0)
   expect text_of(tab, ".left-out") == ""
+}
+
+test "on a phone, a tap on Add takes the day that was just typed" {
+  set_time_limit(300s)
+  tab = open_at(0, screen: Screen { width: 360, height: 640, is_touch: true })
+  tab.tap("Over many evenings")
+  run_for(tab, 1)
+  tab.tap("Stop")
+  tab.type("Day", "101")
+  tab.tap("Add")
+  wait(an_evening + half_an_evening)
+  expect progress_on(tab).ends_with("2 of 11 evenings finished: days 1 and 101. Running…")
+  (run, add) = (tab.bounding_box("Run"), tab.bounding_box("Add"))
+  expect add.y == run.y and run.x < add.x
 }
