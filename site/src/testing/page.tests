@@ -68,6 +68,11 @@ pub fn cell_of(setting: Str, part: Str = "") -> Text {
   css(".cell[aria-label^='{setting}:'] {part}")
 }
 
+// The figure and the difference in the cell of the console's setting.
+pub fn chosen_cell_on(tab: BrowserTab) -> Text {
+  text_of(tab, ".cell[aria-pressed=true] :is(b, small)")
+}
+
 pub fn choose_measure(tab: BrowserTab, label: Str) {
   tab.click(css(".measures button", text: label))
 }

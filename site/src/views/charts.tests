@@ -1,4 +1,4 @@
-import test_tabs { BrowserTab, css }
+import test_tabs { BrowserTab, css, role }
 import ../dispatch/policy { Policy }
 import ../testing/page { open_at, text_of }
 import ../testing/recount { canceled_by, completed_by, gave_up_by, is_carrying, is_driving_empty }
@@ -44,4 +44,17 @@ test "a chart's scale reaches the higher of its two lines" {
   for (measure, most) in [("completed", completed_by(ours, 3600)), ("cancellations", lost)] {
     expect tab.texts(css(".trend-{measure} .scale span"))[0] == axis_top(most).with_commas()
   }
+}
+
+test "there are three charts, and none is of the wait" {
+  tab = open_at(0)
+  expect tab.texts(css(".trends :is(h2, p)")) == [
+    "Completed trips",
+    "At 18:00: nearest 859, pooled 1,168",
+    "Cancellations",
+    "At 18:00: nearest 382, pooled 101",
+    "Empty driving, km",
+    "At 18:00: nearest 1,596, pooled 883",
+  ]
+  expect tab.is_visible(role(:img, "Empty driving, km through the hour, under each policy"))
 }

@@ -1,7 +1,8 @@
 import test_tabs { BrowserTab, css, wait }
+import ../testing/hand { scroll_down, scrolled }
 import ../testing/page {
-  add_for, an_evening, cell_of, choose_baseline, choose_measure, clock_on, open_evenings,
-  progress_on, run_for, text_of,
+  add_for, an_evening, cell_of, choose_baseline, choose_measure, clock_on, half_desk, open_evenings,
+  open_with_study, progress_on, run_for, text_of,
 }
 
 with test_tabs
@@ -76,4 +77,23 @@ test "forty evenings are all listed, in the study's order or sorted" {
 
   for _ in 0..2 { tab.click(css(".day-by-day th button", text: "Evening")) }
   expect days(tab) == List.filled_by(40, i => "Day {40 - i}").join("|")
+}
+
+test "Watch goes up to the maps, keeps the clock, and keeps a passenger only on their own day" {
+  set_time_limit(300s)
+  tab = open_with_study(half_desk, 5)
+  tab.click("Every passenger")
+  tab.click("Follow passenger 7")
+  expect scrolled(tab) == 0.0 and tab.is_focused("Pause")
+  tab.press("enter")
+  tab.type("Time", "1200")
+  tab.press_in("Over many evenings", "enter")
+  for (day, followed) in [(1, "Passenger #7|Passenger #7"), (2, "")] {
+    scroll_down(tab, 9000.0)
+    tab.press_in("Watch day {day}", "enter")
+    wait(200ms)
+    expect text_of(tab, ".story b") == followed
+    expect scrolled(tab) == 0.0 and tab.is_focused("Play")
+    expect clock_on(tab) == "17:20:00" and tab.attribute("10×", "aria-pressed") == "true"
+  }
 }

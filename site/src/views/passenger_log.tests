@@ -110,3 +110,16 @@ test "whatever any part of the page calls a passenger, searching for that puts t
     expect tab.texts(css("tbody td:first-of-type")).first() == in_log
   }
 }
+
+test "Served by counts each group, and choosing one lists just those" {
+  set_time_limit(120s)
+  tab = open_at(0)
+  tab.click("Every passenger")
+  tab.click("Filter by Served by")
+  expect text_of(tab, "[role=tabpanel] label:has([type=checkbox])")
+    == "Both 829|Only pooled 309|Only nearest rider 28|Neither 73|Still open at 18:00 100"
+  tab.click("Only nearest rider")
+  expect tab.is_visible("1–10 of 28")
+  expect text_of(tab, "tbody tr:first-of-type td")
+    == "#352|17:17:32|Completed|6:19|Gave up unmatched|0:43|Only nearest rider"
+}

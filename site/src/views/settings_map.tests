@@ -1,6 +1,8 @@
 import test_tabs { BrowserTab, css, wait }
 import ../state/background { Background }
-import ../testing/page { NoWorker, choose_baseline, open_at, text_of }
+import ../testing/page {
+  NoWorker, cell_of, choose_baseline, choose_measure, chosen_cell_on, open_at, run_for, text_of,
+}
 import ../testing/recount { completed_by }
 import ../testing/samples { pooled, run_of, usual }
 import ../world/evening { Scenario }
@@ -112,4 +114,52 @@ test "a row that's being worked out when the evening changes is never shown" {
   wait(1s)
   expect tab.count(css(".cell")) == 49
   expect_cell_of(tab, Scenario { storm: :shower, fleet_size: 100, day: 10 })
+}
+
+// The heading and the first sentence of a finding.
+fn finding(tab: BrowserTab, kind: Str) -> Text {
+  "{text_of(tab, ".{kind} h3")}|{text_of(tab, ".{kind} p").cut('.').0}"
+}
+
+test "the heat map's baseline and a study's are chosen apart, and the findings have neither" {
+  set_time_limit(300s)
+  tab = open_at(0)
+  wait(1s)
+  expect chosen_cell_on(tab) == "1,168|+10"
+  findings = text_of(tab, ".findings")
+  choose_baseline(tab, "Nearest rider")
+  expect chosen_cell_on(tab) == "1,168|+309" and text_of(tab, ".findings") == findings
+  expect finding(tab, "helps")
+    == "Waiting helps most: no radius, 30 s|That completes 40 more trips than solving every second"
+  expect finding(tab, "hurts")
+    == "Waiting hurts most: 700 m, 60 s|That completes 198 fewer trips than solving every second"
+
+  tab.click("Over many evenings")
+  tab.click("5 evenings")
+  run_for(tab, 5)
+  expect text_of(tab, ".baseline [aria-pressed=true]") == "Same radius, no wait"
+  expect chosen_cell_on(tab) == "1,183.6|+6.0"
+  choose_measure(tab, "Empty driving")
+  tab.click("When does waiting help?")
+  expect chosen_cell_on(tab) == "1,168|+309"
+
+  choose_baseline(tab, "Same radius, no wait")
+  tab.click("Over many evenings")
+  choose_baseline(tab, "Nearest rider")
+  tab.click("When does waiting help?")
+  expect chosen_cell_on(tab) == "1,168|+10"
+}
+
+test "on some evenings, a setting that waits has the most trips of all" {
+  set_time_limit(120s)
+  tab = open_at(0, link: "/?weather=monsoon&riders=80&day=18&radius=1000&pool=5")
+  wait(1s)
+  expect text_of(tab, ".verdict").ends_with("726 against 320.") and chosen_cell_on(tab) == "726|+16"
+  expect text_of(tab, ".helps h3, .best h3")
+    == "Waiting helps most: 1.0 km, 5 s|Most trips of all: 1.0 km, 5 s"
+  expect finding(tab, "hurts")
+    == "Waiting hurts most: 400 m, 60 s|That completes 97 fewer trips than solving every second"
+  at_once = tab.texts(css(".cell[aria-label*='no wait'] b")).filter_map(text => text.to_int())
+  expect at_once.size == 7 and at_once.max() == 710
+  expect tab.texts(cell_of("1.0 km, no wait", "b")) == ["710"]
 }
