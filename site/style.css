@@ -10,6 +10,7 @@
   --muted: light-dark(#e8edf4, #1a2636);
   --popover: light-dark(white, #1a2636);
   --panel: #131c29;
+  --ground: #0b121c;
   --line: #ffffff17;
 
   /* Each of these means the same thing on the maps, in the charts and in the figures. */

@@ -11,9 +11,12 @@ pub data Settings { radius: Meters, window: Window }
 
 pub const no_limit = farthest
 
+// The clock ticks in seconds, so matching every second is matching at once. Claims spell out the 1,
+// so that they don't depend on this.
+pub const no_wait = 1
+
 pub type Policy = nearest_rider | pooled(Settings)
 
-// The clock ticks in seconds, so matching every second is matching at once.
 pub fn Policy.settings(self) -> Settings {
   // The claims on a run take its radius and window from here, so this has to be what was chosen.
   claim if self is :pooled(chosen) { result == chosen }
@@ -22,7 +25,7 @@ pub fn Policy.settings(self) -> Settings {
   }
 
   match self {
-    :nearest_rider => Settings { radius: no_limit, window: 1 }
+    :nearest_rider => Settings { radius: no_limit, window: no_wait }
     :pooled(settings) => settings
   }
 }
@@ -45,7 +48,7 @@ pub fn Policy.plan(self, pool: Pool) -> Plan {
 
 // The settings that the console offers.
 pub const radii: List<Meters> = [400, 700, 1000, 1500, 2000, 3000, no_limit]
-pub const windows: List<Window> = [1, 5, 10, 20, 30, 45, 60]
+pub const windows: List<Window> = [no_wait, 5, 10, 20, 30, 45, 60]
 
 pub const offered: List<Settings> =
   radii.flat_map(radius => windows.map(window => Settings { radius, window }))

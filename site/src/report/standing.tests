@@ -1,4 +1,4 @@
-import ../dispatch/policy { no_limit }
+import ../dispatch/policy { no_limit, no_wait }
 import ../testing/samples { downpours, pooled }
 
 // A setting's total, that less the total of the same radius with no wait, and how the two stand.
@@ -8,7 +8,7 @@ fn against_no_wait(
   window: Int,
   measure: Measure,
 ) -> (Int, Int, Standing) {
-  (ours, theirs) = (pooled(radius, window), pooled(radius, 1))
+  (ours, theirs) = (pooled(radius, window), pooled(radius, no_wait))
   sum = total(evenings, ours, measure)
   (sum, sum - total(evenings, theirs, measure), Standing.of(evenings, ours, theirs, measure))
 }

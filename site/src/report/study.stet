@@ -2,7 +2,7 @@
 import ../dispatch/policy { Policy, offered }
 import ../dispatch/run { Run }
 import ../world/city { City }
-import ../world/evening { Day, Evening, FleetSize, Scenario }
+import ../world/evening { Day, Evening, FleetSize, Scenario, day_after }
 import ../world/weather { Storm }
 import ./measures { Figures }
 
@@ -36,14 +36,13 @@ spec fn is_each_once(days: [Day]) -> Bool {
   }
 }
 
-// Day 1 follows the last of the year.
 pub fn days_from(first: Day, length: Length) -> List<Day> {
   claim result.size == length and is_each_once(result)
   claim every i, day in result {
     day == if first + i <= 365 { first + i } else { first + i - 365 }
   }
 
-  List.filled_by(length, i => (first - 1 + i) % 365 + 1)
+  List.filled_by(length, i => day_after(first, i))
 }
 
 // `days` are all that the study is to have, and `evenings` are of those that have finished. The

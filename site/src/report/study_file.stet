@@ -1,6 +1,6 @@
 // A study's finished evenings, as a CSV file.
 import csv
-import ../dispatch/policy { Policy, no_limit }
+import ../dispatch/policy { Policy, no_limit, no_wait }
 import ../world/evening { Scenario }
 import ./measures { Figures }
 import ./study { Results, policies }
@@ -31,7 +31,7 @@ fn Row.of(results: Results, policy: Policy) -> Row {
     day,
     policy: if policy is :nearest_rider { "nearest" } else { "pooled" },
     radius_m: if settings.radius == no_limit { none } else { settings.radius },
-    pool_s: if settings.window == 1 { 0 } else { settings.window },
+    pool_s: if settings.window == no_wait { 0 } else { settings.window },
     trips,
     cancellations,
     empty_km,

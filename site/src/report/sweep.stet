@@ -1,5 +1,5 @@
 // One evening under every setting that the console offers, and what stands out.
-import ../dispatch/policy { Settings, Window, windows }
+import ../dispatch/policy { Settings, Window, no_wait, windows }
 import ../dispatch/run { Run }
 import ../world/city { City, Meters }
 import ../world/evening { Evening, Scenario }
@@ -37,7 +37,7 @@ pub fn try_radius(scenario: Scenario, radius: Meters) -> List<Trial> {
   })
 }
 
-expect windows[0] == 1
+expect windows[0] == no_wait
 
 fn completed(city: City, evening: Evening, radius: Meters, window: Window) -> Int {
   tally.count_passengers(Run(city, evening, :pooled(Settings { radius, window })), hour).completed

@@ -1,4 +1,4 @@
-import ../dispatch/policy { Policy, no_limit }
+import ../dispatch/policy { Policy, no_limit, no_wait }
 import ../testing/samples { pooled, run_of, small_run, usual }
 import ../world/city { City }
 import ./stage { Stage }
@@ -50,7 +50,7 @@ test "in a downpour, the nearest-rider fleet is fully busy and mostly empty" {
 }
 
 test "with no radius, a short wait serves more people than none, or than a long one" {
-  served = [1, 20, 60].map(window => {
+  served = [no_wait, 20, 60].map(window => {
     run = run_of(usual, pooled(no_limit, window))
     Tally.at(run, hour).passengers.completed
   })

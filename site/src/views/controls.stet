@@ -2,7 +2,7 @@
 import icons { Icon }
 import ../dispatch/policy { Settings, radii, windows }
 import ../state/experiment
-import ../world/evening { Day, Scenario, fleet_sizes }
+import ../world/evening { Day, Scenario, days_in_year, fleet_sizes }
 import ../world/weather { Storm }
 import ./range_input { RangeInput }
 import ./words
@@ -71,7 +71,7 @@ view Evening() {
       <label>
         "Day" <input inputmode="numeric" value="{@scenario.day}" on.change={enter_day(value)}/>
       </label>
-      <small>"of 365"</small>
+      <small>"of {days_in_year}"</small>
       <button class="small" on.click={experiment.set_scenario(@scenario.next_day())}>
         <Icon name={icons.dices}/>"Another day"
       </button>

@@ -8,7 +8,7 @@ path { fill: none; stroke-linecap: round; stroke-linejoin: round; }
 .free { stroke: var(--free); stroke-width: 56; }
 .waiting { stroke: var(--waiting); stroke-width: 52; }
 .canceled { stroke: var(--lost); stroke-width: 22; }
-.carrying, .driving-empty { stroke: #0b121c; stroke-width: 16; paint-order: stroke; }
+.carrying, .driving-empty { stroke: var(--ground); stroke-width: 16; paint-order: stroke; }
 .carrying { fill: var(--carrying); }
 .driving-empty { fill: var(--empty); }
 

@@ -1,5 +1,5 @@
 // One policy's side of the console: its figures so far, its map, and what its riders are doing.
-import ../dispatch/policy { Policy, no_limit }
+import ../dispatch/policy { Policy, no_limit, no_wait }
 import ../dispatch/run { Run }
 import ../report/tally { Fleet, Tally }
 import ./charts { FleetChart }
@@ -8,7 +8,7 @@ import ./words
 
 fn describe(policy: Policy) -> Text {
   :pooled(settings) = policy else return "Each request at once, however far"
-  timing = if settings.window == 1 { "every second" } else { "every {settings.window} s" }
+  timing = if settings.window == no_wait { "every second" } else { "every {settings.window} s" }
   reach = if settings.radius == no_limit {
     "however far"
   } else {

@@ -1,6 +1,6 @@
 // A grid with a cell for each radius and pool time, and the choice of what its cells are compared
 // with.
-import ../dispatch/policy { Policy, Settings, radii, windows }
+import ../dispatch/policy { Policy, Settings, no_wait, radii, windows }
 import ../state/experiment
 import ./words
 
@@ -11,7 +11,7 @@ pub table Baseline | label: Str {
 
 pub fn Baseline.policy_for(self, settings: Settings) -> Policy {
   match self {
-    :no_wait => :pooled(Settings { ..settings, window: 1 })
+    :no_wait => :pooled(Settings { ..settings, window: no_wait })
     :nearest_rider => :nearest_rider
   }
 }

@@ -8,7 +8,7 @@
   inset: 0;
   width: 100%;
   height: 100%;
-  background: #0b121c99;
+  background: color-mix(in srgb, var(--ground) 60%, transparent);
   stroke-linejoin: round;
   stroke-linecap: round;
 }

@@ -1,4 +1,4 @@
-.streets { display: block; width: 100%; background: #0b121c; }
+.streets { display: block; width: 100%; background: var(--ground); }
 path { fill: none; stroke-linecap: round; stroke-linejoin: round; }
 .river { stroke: #0f2c47; stroke-width: 250; }
 .parks { fill: #10281f; }
@@ -8,7 +8,7 @@ path { fill: none; stroke-linecap: round; stroke-linejoin: round; }
 
 text {
   fill: #8395ad;
-  stroke: #0b121c;
+  stroke: var(--ground);
   stroke-width: 30;
   paint-order: stroke;
   font-size: 96px;

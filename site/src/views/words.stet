@@ -1,5 +1,5 @@
 // How times, distances and outcomes are written.
-import ../dispatch/policy { Policy, Settings, no_limit }
+import ../dispatch/policy { Policy, Settings, no_limit, no_wait }
 import ../report/tally { Fleet }
 
 // The time of day, for a second of the simulated hour.
@@ -18,7 +18,7 @@ pub fn radius(meters: Int) -> Text {
 }
 
 pub fn window(seconds: Int) -> Text {
-  if seconds == 1 { "No wait" } else { "{seconds} s" }
+  if seconds == no_wait { "No wait" } else { "{seconds} s" }
 }
 
 pub fn setting(settings: Settings) -> Text {

@@ -9,12 +9,17 @@ pub type FleetSize = Int where 1 <= it <= 300
 
 pub const fleet_sizes: List<FleetSize> = [80, 100, 120, 140, 160, 180, 200, 220, 240]
 
-pub type Day = Int where 1 <= it <= 365
+pub const days_in_year = 365
+
+pub type Day = Int where 1 <= it <= days_in_year
+
+// The day that's this many later. Day 1 follows the last of the year.
+pub fn day_after(day: Day, later: Size) -> Day { (day - 1 + later) % days_in_year + 1 }
 
 // `day` seeds the random numbers, so one scenario always gives the same evening.
 pub data Scenario { storm: Storm, fleet_size: FleetSize, day: Day }
 
-pub fn Scenario.next_day(self) -> Scenario { Scenario { ..self, day: Day.of(@day + 1) else 1 } }
+pub fn Scenario.next_day(self) -> Scenario { Scenario { ..self, day: day_after(@day, 1) } }
 
 // A passenger cancels at `match_by` if they have no rider, and at `pickup_by` if theirs hasn't
 // come.
