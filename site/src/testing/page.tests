@@ -103,7 +103,7 @@ pub fn add_for(tab: BrowserTab, day: Int, evenings: Int) {
 pub data NoWorker {}
 
 pub NoWorker is Background {
-  fn try_radius(self, _scenario: Scenario, _radius: Meters) -> Background.try_radius { :no_worker }
+  fn heat_map_row(self, _scenario: Scenario, _radius: Meters) -> Background.heat_map_row { :no_worker }
 
   fn start(self) -> Background.start { :no_worker }
 }

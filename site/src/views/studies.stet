@@ -4,7 +4,7 @@ import ../state/playback
 import ./many_evenings { ManyEvenings }
 import ./passenger_log { PassengerLog }
 import ./pool_inspector { PoolInspector }
-import ./settings_map { SettingsMap }
+import ./heat_map { HeatMap }
 import ./steady_buttons { SteadyPanel }
 
 table Tab    | label: Str {
@@ -36,7 +36,7 @@ pub view Studies() {
     </tabs.Tabs>
     <tabs.Panel id="studies">
       match @shown {
-        :settings => <SettingsMap/>
+        :settings => <HeatMap/>
         :evenings => <ManyEvenings/>
         :pool => <PoolInspector/>
         :passengers => <PassengerLog/>

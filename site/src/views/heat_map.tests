@@ -97,7 +97,7 @@ test "the page fills the cells itself if no worker can be started" with Backgrou
   set_time_limit(120s)
   tab = open_at(0, link: shower_link)
   wait(1s)
-  expect Background.try_radius.calls.size == 7 and tab.count(css(".cell")) == 49
+  expect Background.heat_map_row.calls.size == 7 and tab.count(css(".cell")) == 49
   expect_cell_of(tab, Scenario { storm: :shower, fleet_size: 100, day: 9 })
 }
 

@@ -1,4 +1,4 @@
-.settings-map {
+.heat-map {
   display: grid;
   grid-template-columns: minmax(0, 7fr) minmax(0, 4fr);
   gap: 1rem 2rem;
@@ -13,5 +13,5 @@ h3 { margin: 0 0 0.15rem; color: var(--foreground); font-size: 1rem; }
 h3 button { font: inherit; }
 
 @media (max-width: 800px) {
-  .settings-map { grid-template-columns: minmax(0, 1fr); }
+  .heat-map { grid-template-columns: minmax(0, 1fr); }
 }
