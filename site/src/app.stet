@@ -4,11 +4,11 @@ import ./state/background { Background, InWorker }
 import ./state/experiment
 import ./views/about { About }
 import ./views/charts { Trends }
+import ./views/closer_look { CloserLook }
 import ./views/controls { Controls }
 import ./views/live_map { Legend }
 import ./views/policy_panel { PolicyPanel }
 import ./views/second_press
-import ./views/studies { Studies }
 import ./views/timeline { Timeline }
 
 with Background = InWorker {}
@@ -45,7 +45,7 @@ view Page() {
       </div>
       <Controls/>
       <Trends/>
-      <Studies/>
+      <CloserLook/>
     </div>
     if @shows_about { <About on.close={@shows_about = false}/> }
   </main>

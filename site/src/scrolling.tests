@@ -97,7 +97,7 @@ test "no swipe up or down changes anything, whichever control it starts on" {
   tab = open_with_study(phone, 1)
   var rng = random.new(1)
   for (shown, part) in [
-    ("Over many evenings", ":is(.timeline, .policies, .controls, .studies)"),
+    ("Over many evenings", ":is(.timeline, .policies, .controls, .closer-look)"),
     ("When does waiting help?", "[role=tabpanel]"),
     ("Inside a pool", "[role=tabpanel]"),
     ("Every passenger", "[role=tabpanel]"),

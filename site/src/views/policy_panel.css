@@ -15,7 +15,7 @@ header {
 h2 { color: var(--policy); }
 .rule { margin: 0; color: var(--muted-foreground); font-size: 0.85rem; text-align: end; }
 
-.figures {
+.readout {
   display: grid;
   grid-template-columns: repeat(4, 1fr);
   gap: 0.5rem;
@@ -59,5 +59,5 @@ dt + dd {
 }
 
 @container (max-width: 440px) {
-  .figures { grid-template-columns: 1fr 1fr; }
+  .readout { grid-template-columns: 1fr 1fr; }
 }

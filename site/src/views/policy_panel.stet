@@ -1,4 +1,4 @@
-// One policy's side of the console: its figures so far, its map, and what its riders are doing.
+// One policy's side of the console: its readout so far, its map, and what its riders are doing.
 import ../dispatch/policy { Policy, no_limit, no_wait }
 import ../dispatch/run { Run }
 import ../report/tally { Fleet, Tally }
@@ -29,7 +29,7 @@ pub view PolicyPanel(run: Frozen<Run>, tally: Tally, history: List<Tally>) {
     aria-label={@title}
   >
     <header><h2>{@title}</h2><p class="rule">{describe(run.policy)}</p></header>
-    <Figures tally={tally}/>
+    <Readout tally={tally}/>
     <LiveMap run={run} title={@title}/>
     <footer class="fleet">
       <FleetBar fleet={tally.fleet}/>
@@ -38,10 +38,10 @@ pub view PolicyPanel(run: Frozen<Run>, tally: Tally, history: List<Tally>) {
   </section>
 }
 
-view Figures(tally: Tally) {
+view Readout(tally: Tally) {
   (passengers, fleet) = (tally.passengers, tally.fleet)
 
-  <dl class="figures">
+  <dl class="readout">
     <div class="completed">
       <dt>"Completed trips"</dt>
       <dd>{passengers.completed.with_commas()}</dd>

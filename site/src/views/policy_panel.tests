@@ -70,7 +70,7 @@ test "each side's figures, map and bar are those of its own policy" {
 
 test "at 17:00 there's nothing to count yet" {
   tab = open_at(0)
-  expect text_of(tab, ".pooled .figures dt + dd") == "0|0|0 km|–"
+  expect text_of(tab, ".pooled .readout dt + dd") == "0|0|0 km|–"
   expect tab.is_visible("0 of 160 riders busy, and 0 with a passenger")
 }
 
@@ -94,8 +94,8 @@ test "no figure or line under one is cut off, from a small phone to a desk" {
   // Some of these only just have room for four figures in a row.
   for across in [320, 390, 465, 480, 500, 701, 938, 954, 960, 1101, 1236, 1252, 1280, 1440] {
     tab.resize(across, 800)
-    expect not tab.overflows_horizontally(css(".figures, .figures *"))
-    panels = tab.bounding_boxes(css(".figures"))
+    expect not tab.overflows_horizontally(css(".readout, .readout *"))
+    panels = tab.bounding_boxes(css(".readout"))
     for i, last in tab.bounding_boxes(css(".pickup")) {
       expect last.x + last.width <= panels[i].x + panels[i].width - 10.0
     }

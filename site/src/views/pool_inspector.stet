@@ -2,7 +2,7 @@
 import browser
 import icons { Icon }
 import ../matching/pool { Plan }
-import ../report/pool_study { Outcome, PoolStudy }
+import ../report/pool_inspection { Outcome, PoolInspection }
 import ../state/experiment
 import ../state/playback
 import ../world/streets { Point, height, width }
@@ -13,9 +13,9 @@ import ./words
 
 pub view PoolInspector() {
   live run = experiment.comparison.pooled
-  live number = pool_study.number_at(@run, playback.now)
-  live study = PoolStudy(experiment.city, @run, @number)
-  live wins = pool_study.wins(experiment.city, @run)
+  live number = pool_inspection.number_at(@run, playback.now)
+  live inspection = PoolInspection(experiment.city, @run, @number)
+  live wins = pool_inspection.wins(experiment.city, @run)
   live next_win = @wins.first_where(at => at > playback.now) else @wins.first()
 
   <div class="inspector">
@@ -33,24 +33,26 @@ pub view PoolInspector() {
         <Icon name={icons.sparkles}/>"Find one where solving wins"
       </button>
     </SteadyButtons>
-    <PoolMap study={@study}/>
+    <PoolMap inspection={@inspection}/>
     <div class="working">
       <h3>
-        "{words.clock(@study.roll.at)}: "
-        "{@study.roll.passengers.size.with_noun("passenger", "passengers")}"
-        " waiting, {@study.roll.riders.size.with_noun("rider", "riders")} free"
+        "{words.clock(@inspection.roll.at)}: "
+        "{@inspection.roll.passengers.size.with_noun("passenger", "passengers")}"
+        " waiting, {@inspection.roll.riders.size.with_noun("rider", "riders")} free"
       </h3>
-      if @study.solved.matches == 0 {
+      if @inspection.solved.matches == 0 {
         <p class="nothing">
           "No match can be made in this pool. Anyone who's waiting stays for the next, unless they"
           " give up first."
         </p>
       } else {
         <ul class="plans">
-          <li class="solved"><b>"Solved as one problem: "</b>{describe(@study.solved)}</li>
-          <li class="in-order"><b>"Nearest first, same radius: "</b>{describe(@study.in_order)}</li>
+          <li class="solved"><b>"Solved as one problem: "</b>{describe(@inspection.solved)}</li>
+          <li class="in-order">
+            <b>"Nearest first, same radius: "</b>{describe(@inspection.in_order)}
+          </li>
         </ul>
-        <Matrix study={@study}/>
+        <Matrix inspection={@inspection}/>
       }
     </div>
   </div>
@@ -62,26 +64,32 @@ fn describe(outcome: Outcome) -> Text {
 
 fn place(corner: Int) -> Point { experiment.city.position(corner) }
 
-fn links(study: PoolStudy, plan: Plan) -> Text {
+fn links(inspection: PoolInspection, plan: Plan) -> Text {
   var path = ""
   for passenger, choice in plan {
-    rider = study.roll.riders[choice else continue]
-    path.add(shapes.line([place(rider.corner), place(study.roll.passengers[passenger].corner)]))
+    rider = inspection.roll.riders[choice else continue]
+    path.add(shapes.line([
+      place(rider.corner),
+      place(inspection.roll.passengers[passenger].corner),
+    ]))
   }
 
   path
 }
 
-view PoolMap(study: PoolStudy) {
+view PoolMap(inspection: PoolInspection) {
   <div class="pool-map" role="img" aria-label="The pool's riders and passengers, and both plans">
     <StreetMap/>
     <svg viewBox="0 0 {width} {height}">
-      <path class="solved" d={links(study, study.solved.plan)}/>
-      <path class="in-order" d={links(study, study.in_order.plan)}/>
-      <path class="riders" d={shapes.dots(study.roll.riders.map(rider => place(rider.corner)))}/>
+      <path class="solved" d={links(inspection, inspection.solved.plan)}/>
+      <path class="in-order" d={links(inspection, inspection.in_order.plan)}/>
+      <path
+        class="riders"
+        d={shapes.dots(inspection.roll.riders.map(rider => place(rider.corner)))}
+      />
       <path
         class="passengers"
-        d={shapes.dots(study.roll.passengers.map(waiting => place(waiting.corner)))}
+        d={shapes.dots(inspection.roll.passengers.map(waiting => place(waiting.corner)))}
       />
     </svg>
     <p>
@@ -93,12 +101,12 @@ view PoolMap(study: PoolStudy) {
   </div>
 }
 
-view Matrix(study: PoolStudy) {
+view Matrix(inspection: PoolInspection) {
   var is_too_wide = false
   var is_too_tall = false
 
-  live passengers = study.reachable_passengers()
-  live riders = study.notable_riders()
+  live passengers = inspection.reachable_passengers()
+  live riders = inspection.notable_riders()
 
   // Many browsers hide their scroll bars, so the page has to say that the table is cut off.
   fn watch_fit(box: HTMLElement) {
@@ -135,16 +143,16 @@ view Matrix(study: PoolStudy) {
         <tr>
           <th scope="row">"Passenger"</th>
           for passenger in @passengers {
-            <th scope="col">"#{study.roll.passengers[passenger].id + 1}"</th>
+            <th scope="col">"#{inspection.roll.passengers[passenger].id + 1}"</th>
           }
         </tr>
       </thead>
       <tbody>
         for rider in @riders {
           <tr>
-            <th scope="row">"Rider {study.roll.riders[rider].id + 1}"</th>
+            <th scope="row">"Rider {inspection.roll.riders[rider].id + 1}"</th>
             for passenger in @passengers {
-              <Pickup study={study} passenger={passenger} rider={rider}/>
+              <Pickup inspection={inspection} passenger={passenger} rider={rider}/>
             }
           </tr>
         }
@@ -157,11 +165,11 @@ view Matrix(study: PoolStudy) {
   </small>
 }
 
-view Pickup(study: PoolStudy, passenger: Size, rider: Size) {
-  is_solved = study.solved.plan[passenger] == some(rider)
+view Pickup(inspection: PoolInspection, passenger: Size, rider: Size) {
+  is_solved = inspection.solved.plan[passenger] == some(rider)
 
-  <td class.solved={is_solved} class.in-order={study.in_order.plan[passenger] == some(rider)}>
-    if study.pool.pickups[passenger][rider] is some(seconds) {
+  <td class.solved={is_solved} class.in-order={inspection.in_order.plan[passenger] == some(rider)}>
+    if inspection.pool.pickups[passenger][rider] is some(seconds) {
       {words.minutes(seconds)}
     } else {
       "·"

@@ -25,9 +25,9 @@ test "Stop is where it was after Run has emptied a study" {
   expect sliders_on(tab) == "2.0 km|10 s|160 riders"
 
   // The room that held them up goes once it's out of sight.
-  kept = tab.bounding_box(css(".studies")).height
+  kept = tab.bounding_box(css(".closer-look")).height
   scroll_down(tab, -9000.0)
-  expect tab.bounding_box(css(".studies")).height < kept
+  expect tab.bounding_box(css(".closer-look")).height < kept
 }
 
 test "taps on one spot step through the pools, at the foot of a tablet's page" {

@@ -23,7 +23,7 @@ fn Outcome.new(pool: Pool, plan: Plan) -> Outcome {
   Outcome { plan, matches: match_count(plan), seconds }
 }
 
-pub data PoolStudy { roll: RollCall, pool: Pool, solved: Outcome, in_order: Outcome }
+pub data PoolInspection { roll: RollCall, pool: Pool, solved: Outcome, in_order: Outcome }
 
 // The number of the latest pool to have closed.
 pub fn number_at(run: Run, now: Int) -> Int {
@@ -36,7 +36,7 @@ pub fn number_at(run: Run, now: Int) -> Int {
   now / run.policy.settings().window
 }
 
-spec fn PoolStudy.is_of(self, run: Run, number: Int) -> Bool {
+spec fn PoolInspection.is_of(self, run: Run, number: Int) -> Bool {
   held = run.rounds.get(number) else return false
   sent = made_during(run.ledger.matches, held.roll.at)
   @roll == held.roll
@@ -46,13 +46,13 @@ spec fn PoolStudy.is_of(self, run: Run, number: Int) -> Bool {
     and @solved.seconds == sent.sum(made => made.pickup_seconds)
 }
 
-pub fn PoolStudy.new(city: City, run: Run, number: Int) -> PoolStudy {
+pub fn PoolInspection.new(city: City, run: Run, number: Int) -> PoolInspection {
   // The table is worked out again, since a run doesn't keep it, but it's the one that was solved.
   claim if identical(city, run.city) { result.is_of(run, number) }
 
   round = run.rounds[number]
   pool = round.roll.pool(city, run.evening, run.policy.settings().radius)
-  PoolStudy {
+  PoolInspection {
     roll: round.roll,
     solved: Outcome(pool, round.plan),
     in_order: Outcome(pool, nearest.plan(pool)),
@@ -60,12 +60,12 @@ pub fn PoolStudy.new(city: City, run: Run, number: Int) -> PoolStudy {
   }
 }
 
-pub fn PoolStudy.extra_matches(self) -> Int { @solved.matches - @in_order.matches }
+pub fn PoolInspection.extra_matches(self) -> Int { @solved.matches - @in_order.matches }
 
-pub fn PoolStudy.seconds_saved(self) -> Int { @in_order.seconds - @solved.seconds }
+pub fn PoolInspection.seconds_saved(self) -> Int { @in_order.seconds - @solved.seconds }
 
 // The positions of the passengers who have a rider in reach.
-pub fn PoolStudy.reachable_passengers(self) -> List<Size> {
+pub fn PoolInspection.reachable_passengers(self) -> List<Size> {
   var found = List<Size>()
   for passenger, row in @pool.pickups {
     if row.any(pickup => pickup is not none) { found.push(passenger) }
@@ -76,7 +76,7 @@ pub fn PoolStudy.reachable_passengers(self) -> List<Size> {
 
 // On a quiet evening there are far too many free riders to list. These are the positions of those
 // that either plan uses, and of each passenger's three nearest.
-pub fn PoolStudy.notable_riders(self) -> List<Size> {
+pub fn PoolInspection.notable_riders(self) -> List<Size> {
   var found = Set.of((@solved.plan + @in_order.plan).filter_map(choice => choice))
   for row in @pool.pickups {
     var in_reach = List<(Int, Size)>()
@@ -92,8 +92,10 @@ pub fn PoolStudy.notable_riders(self) -> List<Size> {
 pub fn wins(city: City, run: Run) -> List<Int> {
   var times = List<Int>()
   for number in 0..run.rounds.size {
-    study = PoolStudy(city, run, number)
-    if study.extra_matches() > 0 or study.seconds_saved() >= 60 { times.push(study.roll.at) }
+    inspection = PoolInspection(city, run, number)
+    if inspection.extra_matches() > 0 or inspection.seconds_saved() >= 60 {
+      times.push(inspection.roll.at)
+    }
   }
 
   times

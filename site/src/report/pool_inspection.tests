@@ -20,11 +20,11 @@ fn seconds(city: City, from: Int, to: Int) -> Int {
 test "solving makes a match that taking requests in order misses" {
   city = City()
   run = contested(city, 1000)
-  study = PoolStudy(city, run, number_at(run, 29))
-  expect study.roll.at == 20 and study.extra_matches() == 1
-  expect study.solved.seconds == seconds(city, 2, 6) + seconds(city, 8, 9)
-  expect study.in_order.seconds == seconds(city, 8, 6)
-  expect study.reachable_passengers() == [0, 1] and study.notable_riders() == [0, 2]
+  inspection = PoolInspection(city, run, number_at(run, 29))
+  expect inspection.roll.at == 20 and inspection.extra_matches() == 1
+  expect inspection.solved.seconds == seconds(city, 2, 6) + seconds(city, 8, 9)
+  expect inspection.in_order.seconds == seconds(city, 8, 6)
+  expect inspection.reachable_passengers() == [0, 1] and inspection.notable_riders() == [0, 2]
 }
 
 test "only the contested pool is a win, and there's none when nobody is in reach" {
@@ -40,7 +40,7 @@ test "a pool with as many matches is a win if solving saves a minute, and not if
   (column, won) = each((6, false), (5, true))
   requests = [column, 8].map(origin => in_second_pool(origin))
   run = Run(city, Evening.of(:dry, requests, [on_avenue(8)]), pooled(2000, 10))
-  expect PoolStudy(city, run, 2).seconds_saved() == seconds(city, 8, column)
+  expect PoolInspection(city, run, 2).seconds_saved() == seconds(city, 8, column)
   expect (seconds(city, 8, column) >= 60) == won and wins(city, run).has(20) == won
 }
 
@@ -48,5 +48,5 @@ test "the table has a passenger's three nearest riders, and not the fourth" {
   city = City()
   starts = [3, 8, 1, 9, 6].map(column => on_avenue(column))
   run = Run(city, Evening.of(:dry, [in_second_pool(8)], starts), pooled(2000, 10))
-  expect PoolStudy(city, run, 2).notable_riders() == [1, 3, 4]
+  expect PoolInspection(city, run, 2).notable_riders() == [1, 3, 4]
 }

@@ -1,4 +1,4 @@
-// The closer looks that are under the maps, one at a time.
+// The four tabs under the charts, each of which is a closer look.
 import widgets/tabs
 import ../state/playback
 import ./many_evenings { ManyEvenings }
@@ -8,14 +8,14 @@ import ./heat_map { HeatMap }
 import ./steady_buttons { SteadyPanel }
 
 table Tab    | label: Str {
-  settings   | "When does waiting help?"
+  heat_map   | "When does waiting help?"
   evenings   | "Over many evenings"
   pool       | "Inside a pool"
   passengers | "Every passenger"
 }
 
-pub view Studies() {
-  var shown = Tab.settings
+pub view CloserLook() {
+  var shown = Tab.heat_map
 
   fn show(tab: Tab) {
     @shown = tab
@@ -24,9 +24,9 @@ pub view Studies() {
     if tab == :pool { playback.pause() }
   }
 
-  <SteadyPanel class="panel studies" aria-label="A closer look">
+  <SteadyPanel class="panel closer-look" aria-label="A closer look">
     <tabs.Tabs
-      id="studies"
+      id="closer-look"
       aria-label="A closer look"
       items={Tab.all}
       selected={@shown}
@@ -34,9 +34,9 @@ pub view Studies() {
     >
       view label(tab) { {tab.label} }
     </tabs.Tabs>
-    <tabs.Panel id="studies">
+    <tabs.Panel id="closer-look">
       match @shown {
-        :settings => <HeatMap/>
+        :heat_map => <HeatMap/>
         :evenings => <ManyEvenings/>
         :pool => <PoolInspector/>
         :passengers => <PassengerLog/>

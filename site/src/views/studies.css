@@ -1,20 +1,0 @@
-/* A fixed least height keeps the page from jumping as the tabs change. */
-.studies { min-height: max(34rem, var(--kept-height)); padding-top: 0.3rem; }
-.studies :global([role="tab"]) { font-size: 1.05rem; font-weight: 600; }
-.studies :global([role="tabpanel"]) { padding-top: 1rem; }
-.studies :global(tr) { --row-background: var(--panel); }
-
-@media (max-width: 700px) {
-  .studies :global([role="tablist"]) { gap: 0.75rem; }
-  .studies :global([role="tab"]) {
-    flex: 1;
-    height: auto;
-    padding-block: 0.4rem;
-    font-size: 0.9rem;
-    white-space: normal;
-  }
-}
-
-@media (max-width: 520px) {
-  .studies :global([role="tablist"]) { display: grid; grid-template-columns: 1fr 1fr; gap: 0; }
-}
