@@ -1,4 +1,4 @@
-// The four whole numbers that a study keeps of each run, all taken at 18:00.
+// What a run is measured by, in the charts and in a study.
 import fields
 import ../dispatch/ledger { Match }
 import ../dispatch/run { Run }
@@ -21,6 +21,21 @@ pub fn Measure.is_better(self, figure: Int, than: Int) -> Bool {
   }
 }
 
+// The measures that a tally has, so that they can be charted through the hour.
+pub type Tallied = Measure where it != :wait
+
+pub const tallied: List<Tallied> = [:trips, :cancellations, :empty_km]
+
+pub fn figure_in(tally: Tally, measure: Tallied) -> Int {
+  match measure {
+    :trips => tally.passengers.completed
+    :cancellations => tally.passengers.cancellations()
+    :empty_km => tally.fleet.empty_km()
+    :wait => panic("the wait isn't tallied")
+  }
+}
+
+// The four whole numbers that a study keeps of each run, all taken at 18:00.
 pub data Figures { trips: Int, cancellations: Int, empty_km: Int, wait: Int }
 pub Figures is fields.Fields
 
@@ -31,11 +46,11 @@ pub fn Figures.at_end(run: Run) -> Figures {
   claim result.empty_km == shown.fleet.empty_km()
   claim is_mean_wait(run, result.wait)
 
-  Tally { passengers, fleet } = Tally.at(run, hour)
+  last = Tally.at(run, hour)
   Figures {
-    trips: passengers.completed,
-    cancellations: passengers.cancellations(),
-    empty_km: fleet.empty_km(),
+    trips: figure_in(last, :trips),
+    cancellations: figure_in(last, :cancellations),
+    empty_km: figure_in(last, :empty_km),
     wait: mean_wait(run),
   }
 }

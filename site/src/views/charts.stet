@@ -1,23 +1,10 @@
 // Charts of the whole hour. What's still to come is dimmed, so a change of setting shows at once.
+import ../report/measures { Tallied, figure_in, tallied }
 import ../report/tally { Tally, history_step }
 import ../state/experiment
 import ../state/playback
 import ../world/weather { hour, rain_ends, rain_starts }
 import ./words
-
-table Measure   | label: Str {
-  completed     | "Completed trips"
-  cancellations | "Cancellations"
-  empty_driving | "Empty driving, km"
-}
-
-fn Measure.of(self, tally: Tally) -> Int {
-  match self {
-    :completed => tally.passengers.completed
-    :cancellations => tally.passengers.cancellations()
-    :empty_driving => tally.fleet.empty_km()
-  }
-}
 
 // A chart's units are seconds across and its own quantity up, so y is the value negated.
 fn points(values: [Int]) -> Text {
@@ -63,19 +50,21 @@ pub view FleetChart(history: List<Tally>) {
 
 pub view Trends() {
   <div class="trends">
-    for measure in Measure.all { <Trend measure={measure}/> }
+    for measure in tallied { <Trend measure={measure}/> }
   </div>
 }
 
-view Trend(measure: Measure) {
-  live nearest = experiment.nearest_history.map(step => measure.of(step))
-  live pooled = experiment.pooled_history.map(step => measure.of(step))
-  live ends = (measure.of(experiment.nearest_at_end), measure.of(experiment.pooled_at_end))
+view Trend(measure: Tallied) {
+  live title = if measure.unit == "" { measure.label } else { "{measure.label},{measure.unit}" }
+  live nearest = experiment.nearest_history.map(step => figure_in(step, measure))
+  live pooled = experiment.pooled_history.map(step => figure_in(step, measure))
+  live ends =
+    (figure_in(experiment.nearest_at_end, measure), figure_in(experiment.pooled_at_end, measure))
   live top = axis_top(max(@ends.0, @ends.1))
 
   <figure class="panel trend-{measure.name}">
     <figcaption>
-      <h2>{measure.label}</h2>
+      <h2>{@title}</h2>
       <p>
         "At 18:00: "
         <span class="nearest">"nearest {@ends.0.with_commas()}"</span>
@@ -86,7 +75,7 @@ view Trend(measure: Measure) {
     <div class="scale" aria-hidden="true">
       for value in [@top, @top / 2, 0] { <span>{value.with_commas()}</span> }
     </div>
-    <Plot top={@top} label="{measure.label} through the hour, under each policy">
+    <Plot top={@top} label="{@title} through the hour, under each policy">
       if experiment.scenario.storm != :dry {
         <rect class="wet" x={rain_starts} y={-@top} width={rain_ends - rain_starts} height={@top}/>
       }

@@ -19,29 +19,29 @@ test "each line and band is drawn from its own policy and measure" {
     lost = canceled_by(run, second) + gave_up_by(run, second)
     carrying = run.ledger.matches.count(made => is_carrying(made, second))
     empty = run.ledger.matches.count(made => is_driving_empty(made, second))
-    expect has_point(tab, ".trend-completed polyline.{side}", second, completed_by(run, second))
+    expect has_point(tab, ".trend-trips polyline.{side}", second, completed_by(run, second))
     expect has_point(tab, ".trend-cancellations polyline.{side}", second, lost)
     expect has_point(tab, ".{side} .fleet-chart .loaded", second, carrying)
     expect has_point(tab, ".{side} .fleet-chart .busy", second, carrying + empty)
   }
 
-  expect text_of(tab, ".trend-completed span.{side}")
+  expect text_of(tab, ".trend-trips span.{side}")
     == "{side} {completed_by(run, 3600).with_commas()}"
-  expect tab.attribute(css(".trend-completed .future"), "x") == "900"
+  expect tab.attribute(css(".trend-trips .future"), "x") == "900"
 
   // The panel's own tests check this figure.
   tab.type("Time", "3600")
-  expect "{text_of(tab, ".trend-empty_driving span.{side}")} km"
+  expect "{text_of(tab, ".trend-empty_km span.{side}")} km"
     == "{side} {text_of(tab, ".{side} .empty-driving dt + dd")}"
-  km = text_of(tab, ".trend-empty_driving span.{side}").replace(",", "").cut(' ').1?.to_int()
-  expect has_point(tab, ".trend-empty_driving polyline.{side}", 3600, km else panic("no figure"))
+  km = text_of(tab, ".trend-empty_km span.{side}").replace(",", "").cut(' ').1?.to_int()
+  expect has_point(tab, ".trend-empty_km polyline.{side}", 3600, km else panic("no figure"))
 }
 
 test "a chart's scale reaches the higher of its two lines" {
   tab = open_at(0)
   (nearest, ours) = (run_of(usual, :nearest_rider), run_of(usual, pooled(2000, 10)))
   lost = canceled_by(nearest, 3600) + gave_up_by(nearest, 3600)
-  for (measure, most) in [("completed", completed_by(ours, 3600)), ("cancellations", lost)] {
+  for (measure, most) in [("trips", completed_by(ours, 3600)), ("cancellations", lost)] {
     expect tab.texts(css(".trend-{measure} .scale span"))[0] == axis_top(most).with_commas()
   }
 }
