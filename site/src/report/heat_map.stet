@@ -1,5 +1,5 @@
 // The heat map's cells, which are one evening under every setting, and what stands out among them.
-import ../dispatch/policy { Settings, Window, no_wait, windows }
+import ../dispatch/policy { Policy, Settings, Window, no_wait, windows }
 import ../dispatch/run { Run }
 import ../world/city { City, Meters }
 import ../world/evening { Evening, Scenario }
@@ -17,8 +17,8 @@ spec fn trips_if_chosen(scenario: Scenario, settings: Settings) -> Int {
   tally.count_passengers(shown, hour).completed
 }
 
-// One radius with each window. This runs in a worker, where it's quicker to build the city
-// again than to be sent a copy.
+// One radius with each window. This runs in a worker, where it's quicker to build the city again
+// than to be sent a copy.
 pub fn row_of(scenario: Scenario, radius: Meters) -> List<Cell> {
   claim result.size == windows.size
   claim every i, cell in result {
@@ -41,6 +41,18 @@ expect windows[0] == no_wait
 
 fn completed(city: City, evening: Evening, radius: Meters, window: Window) -> Int {
   tally.count_passengers(Run(city, evening, :pooled(Settings { radius, window })), hour).completed
+}
+
+// Nearest rider has no cell, so its trips are passed in.
+pub fn trips_under(cells: [Cell], nearest_trips: Int, policy: Policy) -> Int {
+  claim if policy is :nearest_rider { result == nearest_trips }
+  claim if policy is :pooled(settings) {
+    any cell in cells { cell.settings == settings and cell.completed == result }
+  }
+
+  :pooled(wanted) = policy else return nearest_trips
+  found = cells.first_where(cell => cell.settings == wanted) else panic("its row isn't filled yet")
+  found.completed
 }
 
 pub fn most_trips(cells: [Cell]) -> Cell? {

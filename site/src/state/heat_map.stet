@@ -1,12 +1,11 @@
 // The heat map of the present evening, worked out in the background a radius at a time.
-import ../dispatch/policy { radii, windows }
+import ../dispatch/policy { offered, radii }
 import ../report/heat_map { Cell }
 import ./background { Background }
 import ./experiment
 
 pub var cells: List<Cell> = []
-pub const total = radii.size * windows.size
-pub live is_complete = @cells.size == total
+pub live is_complete = @cells.size == offered.size
 
 // The cell of the setting that's being watched always agrees with the figure over its map.
 tested claim every cell in @cells {

@@ -1,12 +1,12 @@
 // Each of a study's evenings under the console's setting, beside nearest rider.
 import fields
 import extra/data_table { Query, actions_column, column }
+import ../report/baseline { Baseline }
 import ../report/measures { Figures, Measure }
 import ../report/standing { Standing }
 import ../report/study { Results }
 import ../state/experiment
 import ../world/evening { Day, Scenario }
-import ./settings_grid { Baseline }
 import ./words
 
 data Row { day: Day, pooled: Figures, nearest: Figures }

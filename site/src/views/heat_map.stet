@@ -1,8 +1,10 @@
 // A heat map of completed trips under every setting, and a few sentences on what it shows.
+import ../dispatch/policy { offered }
+import ../report/baseline { Baseline }
 import ../report/heat_map as report { Cell }
 import ../state/experiment
 import ../state/heat_map
-import ./settings_grid { Baseline, BaselineChoice, GridCell, PendingCell, SettingsGrid }
+import ./settings_grid { BaselineChoice, GridCell, PendingCell, SettingsGrid }
 import ./words
 
 // A cell's color is at its strongest for a difference of this many trips.
@@ -14,10 +16,8 @@ table full_color(against: Baseline) -> F64 {
 var baseline = Baseline.no_wait
 
 fn difference(cell: Cell) -> Int {
-  match @baseline {
-    :no_wait => cell.gain_from_waiting()
-    :nearest_rider => cell.completed - experiment.nearest_at_end.passengers.completed
-  }
+  nearest = experiment.nearest_at_end.passengers.completed
+  cell.completed - report.trips_under(heat_map.cells, nearest, @baseline.policy_for(cell.settings))
 }
 
 pub view HeatMap() {
@@ -36,7 +36,7 @@ pub view HeatMap() {
     </div>
     <div class="findings">
       <p>
-        "This same evening, run under all {heat_map.total} settings. Each cell has the trips"
+        "This same evening, run under all {offered.size} settings. Each cell has the trips"
         " completed by 18:00. Pick one to watch it."
       </p>
       if heat_map.is_complete {

@@ -1,6 +1,7 @@
 // Runs a study of many evenings, and shows what it has found so far.
 import browser
 import icons { Icon }
+import ../report/baseline { Baseline }
 import ../report/measures { Measure }
 import ../report/study { Length, Study, lengths }
 import ../report/study_file
@@ -8,7 +9,6 @@ import ../state/experiment
 import ../state/studying
 import ./day_by_day { DayByDay }
 import ./recommendation { Recommendation }
-import ./settings_grid { Baseline }
 import ./steady_buttons { SteadyButtons }
 import ./study_grid { StudyGrid }
 import ./words

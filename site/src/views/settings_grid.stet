@@ -1,20 +1,9 @@
 // A grid with a cell for each radius and pool time, and the choice of what its cells are compared
 // with.
-import ../dispatch/policy { Policy, Settings, no_wait, radii, windows }
+import ../dispatch/policy { Settings, radii, windows }
+import ../report/baseline { Baseline }
 import ../state/experiment
 import ./words
-
-pub table Baseline | label: Str {
-  no_wait          | "Same radius, no wait"
-  nearest_rider    | "Nearest rider"
-}
-
-pub fn Baseline.policy_for(self, settings: Settings) -> Policy {
-  match self {
-    :no_wait => :pooled(Settings { ..settings, window: no_wait })
-    :nearest_rider => :nearest_rider
-  }
-}
 
 pub view BaselineChoice(edit baseline: Baseline) {
   <div class="baseline">

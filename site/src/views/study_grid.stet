@@ -1,10 +1,11 @@
 // Each setting's mean over a study's evenings, and how it stands against a baseline.
 import icons { Icon }
 import ../dispatch/policy { Settings, offered }
+import ../report/baseline { Baseline }
 import ../report/measures { Measure }
 import ../report/standing { Mark, Standing, total }
 import ../report/study { Results }
-import ./settings_grid { Baseline, BaselineChoice, GridCell, SettingsGrid }
+import ./settings_grid { BaselineChoice, GridCell, SettingsGrid }
 import ./words
 
 pub view StudyGrid(evenings: List<Results>, edit measure: Measure, edit baseline: Baseline) {
