@@ -6,6 +6,7 @@ import ./views/about { About }
 import ./views/charts { Trends }
 import ./views/closer_look { CloserLook }
 import ./views/controls { Controls }
+import ./views/landmarks { page_top }
 import ./views/live_map { Legend }
 import ./views/policy_panel { PolicyPanel }
 import ./views/second_press
@@ -16,7 +17,7 @@ with Background = InWorker {}
 view Page() {
   var shows_about = false
 
-  <main id="top" class="console dark" on.mount={second_press.guard()}>
+  <main id={page_top} class="console dark" on.mount={second_press.guard()}>
     <header>
       <h1>"Motorcycle Taxis in the Rain"</h1>
       <p>

@@ -7,6 +7,7 @@ import ../report/standing { Standing }
 import ../report/study { Results }
 import ../state/experiment
 import ../world/evening { Day, Scenario }
+import ./landmarks { go_to_maps }
 import ./words
 
 data Row { day: Day, pooled: Figures, nearest: Figures }
@@ -14,8 +15,7 @@ Row is fields.Fields
 
 fn watch(day: Day) {
   experiment.set_scenario(Scenario { ..experiment.scenario, day })
-  Window.scroll_to("top")
-  Window.focus("play")
+  go_to_maps()
 }
 
 fn field_of(measure: Measure) -> Text { "pooled.{measure.name}" }

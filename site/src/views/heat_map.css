@@ -10,7 +10,7 @@
 .findings > .helps { border-color: var(--carrying); }
 .findings > .hurts { border-color: var(--lost); }
 h3 { margin: 0 0 0.15rem; color: var(--foreground); font-size: 1rem; }
-h3 button { font: inherit; }
+h3 :global(button) { font: inherit; }
 
 @media (max-width: 800px) {
   .heat-map { grid-template-columns: minmax(0, 1fr); }

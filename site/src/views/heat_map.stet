@@ -4,6 +4,7 @@ import ../report/baseline { Baseline }
 import ../report/heat_map as report { Cell }
 import ../state/experiment
 import ../state/heat_map
+import ./setting_link { SettingLink }
 import ./settings_grid { BaselineChoice, GridCell, PendingCell, SettingsGrid }
 import ./words
 
@@ -97,12 +98,7 @@ fn against_no_wait(cell: Cell) -> Text {
 
 view Finding(title: Str, cell: Cell, children: view(), ...div) {
   <div ...>
-    <h3>
-      "{title}: "
-      <button class="link" on.click={experiment.tune(cell.settings)}>
-        {words.setting(cell.settings)}
-      </button>
-    </h3>
+    <h3>"{title}: "<SettingLink settings={cell.settings}/></h3>
     <p>children()</p>
   </div>
 }

@@ -4,6 +4,7 @@ import ../report/fates { Fate, Fates, ServedBy }
 import ../report/stage { Stage }
 import ../state/experiment
 import ../state/playback
+import ./landmarks { go_to_maps }
 import ./words
 
 table outcome(stage: Stage) -> Str {
@@ -18,8 +19,7 @@ table outcome(stage: Stage) -> Str {
 fn watch(row: Fates) {
   experiment.follow(Size(row.number - 1))
   playback.replay_slowly_from(row.asked_at)
-  Window.scroll_to("top")
-  Window.focus("play")
+  go_to_maps()
 }
 
 pub view PassengerLog() {

@@ -6,7 +6,7 @@ import ../report/advice { Advice, Limit }
 import ../report/measures { Measure }
 import ../report/standing { fewest_to_judge, total }
 import ../report/study { Results }
-import ../state/experiment
+import ./setting_link { SettingLink }
 import ./words
 
 // This is kept as it was typed, and outlasts both the tab and the study.
@@ -87,8 +87,4 @@ view AboutAsGood(others: List<Settings>) {
       </ol>
     }
   </div>
-}
-
-view SettingLink(settings: Settings) {
-  <button class="link" on.click={experiment.tune(settings)}>{words.setting(settings)}</button>
 }

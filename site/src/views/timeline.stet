@@ -3,6 +3,7 @@ import icons { Icon }
 import ../state/experiment
 import ../state/playback { Pace }
 import ../world/weather { Storm, hour, rain_ends, rain_starts }
+import ./landmarks { play_button }
 import ./range_input { RangeInput }
 import ./words
 
@@ -25,7 +26,7 @@ pub view Timeline() {
   live storm = experiment.scenario.storm
 
   <section class="timeline" aria-label="Playback">
-    <button id="play" class="primary play" on.click={playback.toggle()}>
+    <button id={play_button} class="primary play" on.click={playback.toggle()}>
       if playback.is_playing {
         <Icon name={icons.pause}/>"Pause"
       } else if playback.is_over {
