@@ -1,6 +1,6 @@
 // A dispatch console that runs one rainy hour under two policies, side by side.
 import icons { Icon }
-import ./state/background { Background, InWorker }
+import ./state/background { Background, WithWorker }
 import ./state/experiment
 import ./views/about { About }
 import ./views/charts { Trends }
@@ -12,7 +12,7 @@ import ./views/policy_panel { PolicyPanel }
 import ./views/second_press
 import ./views/timeline { Timeline }
 
-with Background = InWorker {}
+with Background = WithWorker {}
 
 view Page() {
   var shows_about = false

@@ -1,7 +1,7 @@
 // The heat map of the present evening, worked out in the background a radius at a time.
 import ../dispatch/policy { offered, radii }
 import ../report/heat_map { Cell }
-import ./background { Background }
+import ./background
 import ./experiment
 
 pub var cells: List<Cell> = []
@@ -23,13 +23,7 @@ task fill {
   await sleep(400ms)
   scenario = experiment.scenario
   for radius in radii {
-    row = match await Background.heat_map_row(scenario, radius) {
-      :done(found) => found
-      :canceled => return
-      // If no worker can do it, the page does the work itself.
-      :no_worker | :timed_out | :malformed => heat_map.row_of(scenario, radius)
-    }
-
+    row = await background.heat_map_row(scenario, radius)
     @cells.append(row)
   }
 }

@@ -1,7 +1,6 @@
 // The study of many evenings, which goes on in the background whichever tab is showing.
-import worker
 import ../report/study { Length, Study }
-import ./background { Background }
+import ./background { Availability }
 import ./experiment
 
 pub var study: Study? = none
@@ -20,18 +19,10 @@ pub fn add(length: Length) {
 action finish(begun: Study) {
   restart if running
 
-  var so_far = copy begun
+  var so_far = copy begun, availability = Availability.untried
   @study = so_far
-  has_worker = await Background.start() is :started
   while not so_far.is_finished() {
-    if has_worker and await worker.run(() => so_far.advanced()) is some(further) {
-      so_far = further
-    } else {
-      // If no worker can do it, the page does the work itself, and answers clicks between steps.
-      await sleep(10ms)
-      so_far = so_far.advanced()
-    }
-
+    so_far = await background.advance(so_far, edit availability)
     @study = so_far
   }
 }

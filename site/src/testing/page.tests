@@ -1,8 +1,6 @@
 // Helpers for page tests, which open the page, read it and run its studies.
 import test_tabs { BrowserTab, css, open_blank_tab, wait }
 import ../state/background { Background }
-import ../world/city { Meters }
-import ../world/evening { Scenario }
 
 pub data Screen { width: Int, height: Int, is_touch: Bool }
 
@@ -100,10 +98,9 @@ pub fn add_for(tab: BrowserTab, day: Int, evenings: Int) {
   wait(an_evening * evenings + half_an_evening)
 }
 
-pub data NoWorker {}
+// A test can take the worker away and give it back, by setting `Background.has_worker`.
+pub shared type FakeBackground { pub has_worker: Bool }
 
-pub NoWorker is Background {
-  fn heat_map_row(self, _scenario: Scenario, _radius: Meters) -> Background.heat_map_row { :no_worker }
-
-  fn start(self) -> Background.start { :no_worker }
+pub FakeBackground is Background {
+  fn allows_worker(self) -> Bool { @has_worker }
 }

@@ -1,7 +1,8 @@
 import test_tabs { BrowserTab, css, wait }
 import ../state/background { Background }
 import ../testing/page {
-  NoWorker, cell_of, choose_baseline, choose_measure, chosen_cell_on, open_at, run_for, text_of,
+  FakeBackground, cell_of, choose_baseline, choose_measure, chosen_cell_on, open_at, run_for,
+  text_of,
 }
 import ../testing/recount { completed_by }
 import ../testing/samples { pooled, run_of, usual }
@@ -93,11 +94,12 @@ test "the cells are of the weather, fleet and day on the maps, from a link or fr
   expect_cell_of(tab, Scenario { storm: :shower, fleet_size: 80, day: 10 })
 }
 
-test "the page fills the cells itself if no worker can be started" with Background = NoWorker {} {
+test "the page fills the cells itself if no worker can be started"
+    with Background = FakeBackground { has_worker: false } {
   set_time_limit(120s)
   tab = open_at(0, link: shower_link)
   wait(1s)
-  expect Background.heat_map_row.calls.size == 7 and tab.count(css(".cell")) == 49
+  expect Background.allows_worker.calls.size == 7 and tab.count(css(".cell")) == 49
   expect_cell_of(tab, Scenario { storm: :shower, fleet_size: 100, day: 9 })
 }
 

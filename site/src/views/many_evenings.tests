@@ -1,8 +1,8 @@
 import test_tabs { BrowserTab, css, wait }
 import ../state/background { Background }
 import ../testing/page {
-  NoWorker, Screen, add_for, an_evening, cell_of, choose_baseline, choose_measure, half_an_evening,
-  open_at, open_evenings, progress_on, run_for, text_of,
+  FakeBackground, Screen, add_for, an_evening, cell_of, choose_baseline, choose_measure,
+  chosen_cell_on, half_an_evening, open_at, open_evenings, progress_on, run_for, text_of,
 }
 import ../testing/samples { downpours }
 
@@ -80,7 +80,8 @@ test "Run replaces a study that's under way, and none of the old one comes back"
     == List<Text>.filled(50, "365") + List<Text>.filled(50, "1")
 }
 
-test "with no worker the page runs the study, and can stop it" with Background = NoWorker {} {
+test "with no worker the page runs the study, and can stop it"
+    with Background = FakeBackground { has_worker: false } {
   set_time_limit(120s)
   tab = open_evenings()
   run_for(tab, 1)
@@ -88,6 +89,26 @@ test "with no worker the page runs the study, and can stop it" with Background =
   wait(2s)
   expect progress_on(tab) == "Downpour, 160 riders. 1 of 10 evenings finished: day 1. Stopped."
   expect download_lines(tab)[2] == "downpour,160,1,pooled,400,0,853,447,174,34"
+
+  // The study asked just once, and the heat map for each of its rows.
+  expect Background.allows_worker.calls.size == 1 + 7
+}
+
+test "if the worker is lost in the third evening, the page finishes the study"
+    with Background = FakeBackground { has_worker: true } {
+  set_time_limit(300s)
+  tab = open_evenings()
+  tab.click("5 evenings")
+  run_for(tab, 2)
+  Background.has_worker = false
+  wait(an_evening * 3)
+  expect progress_on(tab) == "Downpour, 160 riders. 5 of 5 evenings finished: days 1 to 5."
+  expect chosen_cell_on(tab) == "1,183.6|+6.0"
+  tab.click("Download")
+  expect tab.downloads()[0].text() == study_file.text(downpours(5))
+
+  // The study asked at each of its steps, in case the worker had come back.
+  expect Background.allows_worker.calls.size == 50 + 7
 }
 
 test "the next five evenings, added, give the file of one run of ten" {
