@@ -23,9 +23,6 @@
   --pooled: #b39dff;
 }
 
-/* In a very tall window, a scroll bar that came and went would move everything. */
-html { overflow-y: scroll; }
-
 .console { max-width: 1720px; margin: 0 auto; padding: 1rem 1.25rem 3rem; }
 .console > header { display: flex; flex-wrap: wrap; align-items: baseline; gap: 0 1rem; }
 .console > header h1 { margin: 0; font-size: 1.4rem; }

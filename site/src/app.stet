@@ -9,7 +9,7 @@ import ./views/controls { Controls }
 import ./views/landmarks { page_top }
 import ./views/live_map { Legend }
 import ./views/policy_panel { PolicyPanel }
-import ./views/second_press
+import ./views/stray_presses/second_press
 import ./views/timeline { Timeline }
 
 with Background = WithWorker {}

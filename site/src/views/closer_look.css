@@ -1,5 +1,4 @@
-/* A fixed least height keeps the page from jumping as the tabs change. */
-.closer-look { min-height: max(34rem, var(--kept-height)); padding-top: 0.3rem; }
+.closer-look { padding-top: 0.3rem; }
 .closer-look :global([role="tab"]) { font-size: 1.05rem; font-weight: 600; }
 .closer-look :global([role="tabpanel"]) { padding-top: 1rem; }
 .closer-look :global(tr) { --row-background: var(--panel); }

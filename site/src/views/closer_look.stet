@@ -5,7 +5,7 @@ import ./many_evenings { ManyEvenings }
 import ./passenger_log { PassengerLog }
 import ./pool_inspector { PoolInspector }
 import ./heat_map { HeatMap }
-import ./steady_buttons { SteadyPanel }
+import ./stray_presses/steady_buttons { SteadyPanel }
 
 table Tab    | label: Str {
   heat_map   | "When does waiting help?"
@@ -24,7 +24,8 @@ pub view CloserLook() {
     if tab == :pool { playback.pause() }
   }
 
-  <SteadyPanel class="panel closer-look" aria-label="A closer look">
+  // A least height keeps the page from jumping as the tabs change.
+  <SteadyPanel class="panel closer-look" least_rems={34} aria-label="A closer look">
     <tabs.Tabs
       id="closer-look"
       aria-label="A closer look"

@@ -4,7 +4,7 @@ import ../dispatch/policy { Settings, radii, windows }
 import ../state/experiment
 import ../world/evening { Day, Scenario, days_in_year, fleet_sizes }
 import ../world/weather { Storm }
-import ./range_input { RangeInput }
+import ./stray_presses/range_input { RangeInput }
 import ./words
 
 pub view Controls() {

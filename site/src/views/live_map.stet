@@ -9,6 +9,7 @@ import ../state/playback
 import ../world/streets { Point, height, width }
 import ./shapes
 import ./spotlight { Caption, Spotlight }
+import ./stray_presses/second_press { one_control }
 import ./street_map { StreetMap }
 
 // The two maps share this, so that they always show the same streets.
@@ -29,7 +30,7 @@ pub view LiveMap(run: Frozen<Run>, title: Str) {
     experiment.follow(journey.pick(experiment.city, run, playback.clock, point))
   }
 
-  <div class="map">
+  <div class="map {one_control}">
     <Zoomable label="Map: {title}" zoom={edit @zoom} most={4.0}>
       // With a keyboard, a passenger can be followed from the list of them.
       <div class="layers" role="presentation" on.click={follow_whoever_is_at(event)}>

@@ -9,7 +9,7 @@ import ../state/experiment
 import ../state/studying
 import ./day_by_day { DayByDay }
 import ./recommendation { Recommendation }
-import ./steady_buttons { SteadyButtons }
+import ./stray_presses/steady_buttons { SteadyButtons }
 import ./study_grid { StudyGrid }
 import ./words
 

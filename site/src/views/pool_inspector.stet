@@ -7,7 +7,7 @@ import ../state/experiment
 import ../state/playback
 import ../world/streets { Point, height, width }
 import ./shapes
-import ./steady_buttons { SteadyButtons }
+import ./stray_presses/steady_buttons { SteadyButtons }
 import ./street_map { StreetMap }
 import ./words
 

@@ -1,6 +1,5 @@
 import test_tabs { BrowserTab, css, wait }
 import ../testing/page { an_evening, choose_measure, open_evenings, progress_on, run_for, text_of }
-import ../testing/samples { finished }
 
 with test_tabs
 

@@ -4,7 +4,7 @@ import ../state/experiment
 import ../state/playback { Pace }
 import ../world/weather { Storm, hour, rain_ends, rain_starts }
 import ./landmarks { play_button }
-import ./range_input { RangeInput }
+import ./stray_presses/range_input { RangeInput }
 import ./words
 
 fn rain_outline(storm: Storm) -> Text {

@@ -1,10 +1,10 @@
 // A quick second press never acts on a control that the first press moved under it.
 import random
 import test_tabs { BoundingBox, BrowserTab, css, wait }
-import ../testing/hand {
+import ../../testing/hand {
   Spot, middle_of, press_on, right_end_of, scroll_down, scroll_until, scrolled,
 }
-import ../testing/page {
+import ../../testing/page {
   Screen, clock_on, experiment_on, half_desk, open_at, open_with_study, phone, sliders_on, tablet,
   text_of, weather_on,
 }

@@ -1,4 +1,5 @@
-// Buttons that stay put on the screen when they're pressed, whatever that changes round them.
+// Buttons that stay put on the screen when they're pressed, whatever that changes round them. The
+// style sheet beside this file does its part by keeping the page's scroll bar showing.
 import browser
 
 // The height that the panel keeps after a press. If it got any shorter while the page's foot was in
@@ -12,15 +13,16 @@ fn keep_up_to(height: F64) {
   @kept_height = (F64(window.inner_height) - panel_box().top).clamp(0.0, height)
 }
 
-// The panel that the buttons are in. It gives back its spare room as the page is scrolled up.
-pub view SteadyPanel(children: view(), ...section) {
+// The panel that the buttons are in. It gives back its spare room as the page is scrolled up, down
+// to `least_rems`.
+pub view SteadyPanel(least_rems: Int, children: view(), ...section) {
   fn watch_scrolling() {
     window.on_scroll(_ => if @kept_height > 0.0 { keep_up_to(@kept_height) })
   }
 
   <section
     id="steady-panel"
-    style.--kept-height="{@kept_height}px"
+    style.min-height="max({least_rems}rem, {@kept_height}px)"
     on.mount={watch_scrolling()}
     ...
   >

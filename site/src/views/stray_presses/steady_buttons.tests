@@ -1,8 +1,8 @@
 // The buttons that are pressed in quick succession stay put on the screen.
 import random
 import test_tabs { BrowserTab, css, wait }
-import ../testing/hand { middle_of, press_on, scroll_down, scroll_until }
-import ../testing/page {
+import ../../testing/hand { middle_of, press_on, scroll_down, scroll_until }
+import ../../testing/page {
   Screen, an_evening, clock_on, half_an_evening, half_desk, open_at, open_with_study, phone,
   progress_on, sliders_on, tablet, text_of,
 }

@@ -1,11 +1,11 @@
 // Scrolling the page never changes a setting, the evening, the clock or the study.
 import random
 import test_tabs { BrowserTab, css, wait }
-import ./testing/hand {
+import ../../testing/hand {
   Spot, middle_of, move_finger, press_on, put_finger, right_end_of, scroll_down, scroll_until,
   scrolled, swipe,
 }
-import ./testing/page {
+import ../../testing/page {
   clock_on, experiment_on, half_desk, open_at, open_with_study, phone, progress_on, sliders_on,
 }
 
